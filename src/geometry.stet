@@ -1,0 +1,51 @@
+// The measures of track geometry that tamping corrects.
+
+pub table Measure | meaning: Str {
+  top             | "dips in the running surface"
+  alignment       | "sideways kinks"
+  cant            | "error in the height of one rail above the other"
+  twist           | "change of cant over a short base"
+}
+
+// One number for each measure: a site's deviations in millimetres, their daily growth, or their
+// limits.
+pub data Geometry { top: F64, alignment: F64, cant: F64, twist: F64 }
+pub Geometry is vector
+
+pub fn Geometry.by(value: fn(Measure) -> F64) -> Geometry {
+  Geometry {
+    top: value(:top),
+    alignment: value(:alignment),
+    cant: value(:cant),
+    twist: value(:twist),
+  }
+}
+
+pub fn Geometry.get(self, measure: Measure) -> F64 {
+  match measure {
+    :top => @top
+    :alignment => @alignment
+    :cant => @cant
+    :twist => @twist
+  }
+}
+
+pub fn Geometry.times(self, other: Geometry) -> Geometry {
+  Geometry.by(measure => @get(measure) * other.get(measure))
+}
+
+pub fn Geometry.over(self, other: Geometry) -> Geometry {
+  Geometry.by(measure => @get(measure) / other.get(measure))
+}
+
+// A measure that equals its limit has reached it.
+pub fn Geometry.is_below(self, limits: Geometry) -> Bool {
+  @top < limits.top
+    and @alignment < limits.alignment
+    and @cant < limits.cant
+    and @twist < limits.twist
+}
+
+pub fn Geometry.smallest(self) -> Measure {
+  Measure.all.min_by(measure => @get(measure)) else panic("there are four measures")
+}
