@@ -1,0 +1,129 @@
+// What the planner gives: the line, the tamper, the limits and the weekends.
+import json { Json }
+import time { Date, TimeOfDay }
+import ./fault { Chainage }
+import ./geometry { Geometry, Measure }
+
+// These ranges are far wider than any real value. They keep every date that's worked out from them
+// inside the calendar.
+pub type MetresPerHour = Int where 1 <= it <= 1_000_000
+type Kilometres = Decimal(3)
+type KilometresPerHour = Kilometres where 1 <= it <= 1_000
+type Day = Date where 1900 <= it.year <= 2999, "must be in the years 1900 to 2999"
+const largest_limit = 1_000.0
+
+type Hundredths = Decimal(2)
+type Hours = Hundredths where 0 < it <= 72
+
+pub data Tamper { working_speed: MetresPerHour, travel_speed: MetresPerHour, depot: Chainage }
+
+// The time for which the line is closed to trains and the tamper may be out.
+pub data Possession { opens: Moment, closes: Moment } where opens < closes
+
+pub fn Possession.length(self) -> Duration { @closes - @opens }
+
+pub data Job {
+  name: Text,
+  length: Chainage,
+  seed: u64,
+  surveyed: Moment,
+  tamper: Tamper,
+  limits: Geometry,
+  possessions: List<Possession>,  // in order of time
+}
+
+// The shape of a job file.
+data JobFile {
+  name: Text = "Line",
+  length_m: Chainage,
+  seed: u64 = 1,
+  surveyed: Day,
+  tamper: TamperEntry,
+  limits_mm: Geometry,
+  weekends: List<WeekendEntry>,
+}
+
+data TamperEntry {
+  working_m_per_hour: MetresPerHour,
+  travel_km_per_hour: KilometresPerHour,
+  depot_m: Chainage = 0,
+}
+
+data WeekendEntry { date: Day, opens: TimeOfDay?, hours: Hours }
+
+JobFile is Json
+
+pub type Invalid { pub message: Text }
+
+fn read_tamper(entry: TamperEntry, length: Chainage) -> Tamper {
+  travel_speed = entry.travel_km_per_hour.units
+  if entry.depot_m > length {
+    fail Invalid { message: "the depot is beyond the end of the line" }
+  }
+
+  if entry.working_m_per_hour > travel_speed {
+    fail Invalid { message: "the tamper can't work faster than it travels" }
+  }
+
+  Tamper { working_speed: entry.working_m_per_hour, travel_speed, depot: entry.depot_m }
+}
+
+fn read_possession(entry: WeekendEntry, surveyed: Date) -> Possession {
+  date = entry.date
+  if date.weekday() < 6 {
+    fail Invalid { message: "{date} isn't a Saturday or a Sunday" }
+  }
+
+  if date < surveyed { fail Invalid { message: "{date} is before the survey" } }
+
+  opens = if entry.opens is some(time_of_day) { date.at(time_of_day) } else { date.start_of_day() }
+  closes = opens + 36s * entry.hours.units
+  end_of_monday = date.start_of_day() + 24h * (9 - date.weekday())
+  if closes > end_of_monday {
+    fail Invalid { message: "the possession on {date} runs past the end of Monday" }
+  }
+
+  Possession { opens, closes }
+}
+
+fn read_possessions(entries: [WeekendEntry], surveyed: Date) -> List<Possession> {
+  // There's one tamper, so it can't be in two possessions at once.
+  claim if succeeds {
+    every at in 1..result.size { result[at - 1].closes <= result[at].opens }
+  }
+
+  var possessions = List<Possession>()
+  for entry in entries { possessions.push(read_possession(entry, surveyed)) }
+  possessions.sort_by(possession => possession.opens)
+  for at in 1..possessions.size {
+    opens = possessions[at].opens
+    if opens < possessions[at - 1].closes {
+      fail Invalid { message: "two possessions overlap on {time.date(opens)}" }
+    }
+  }
+
+  possessions
+}
+
+// Reads a job file's JSON.
+pub fn parse(source: [u8]) -> Job {
+  file = json.decode_strict<JobFile>(source) catch e { fail Invalid { message: "{e}" } }
+  if file.length_m == 0 { fail Invalid { message: "the line has no length" } }
+  for measure in Measure.all {
+    if not (0.0 < file.limits_mm.get(measure) <= largest_limit) {
+      fail Invalid {
+        message: "the limit for {measure.name} must be above 0 and at most {largest_limit} mm",
+      }
+    }
+  }
+
+  Job {
+    name: file.name,
+    length: file.length_m,
+    seed: file.seed,
+    surveyed: file.surveyed.start_of_day(),
+    tamper: read_tamper(file.tamper, file.length_m),
+    limits: file.limits_mm,
+    possessions: read_possessions(file.weekends, file.surveyed),
+  }
+}
