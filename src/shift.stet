@@ -1,0 +1,97 @@
+// A shift is what the tamper does in one possession. It runs from the depot to its lowest fault,
+// works up the line to its highest, and runs back to the depot.
+import ./fault { Chainage, Fault }
+import ./geometry { Geometry }
+import ./job { Possession, Tamper }
+
+// Whether tamping `work` metres, on a round trip between two chainages, takes at most `seconds`.
+// It's work / working speed + travel / travel speed <= hours, multiplied out so that nothing is
+// rounded.
+pub spec fn is_time_enough(tamper: Tamper, work: Int, low: Int, high: Int, seconds: Int) -> Bool {
+  travel = 2 * (high - low) - work
+  3600 * (work * tamper.travel_speed + travel * tamper.working_speed)
+    <= seconds * tamper.working_speed * tamper.travel_speed
+}
+
+// The metres to tamp, and the ends of the stretch that the tamper covers, which includes its depot.
+pub data Trip { work: Int, low: Chainage, high: Chainage }
+
+pub fn Trip.idle(tamper: Tamper) -> Trip { Trip { work: 0, low: tamper.depot, high: tamper.depot } }
+
+pub fn Trip.including(self, fault: Fault) -> Trip {
+  Trip { work: @work + fault.length(), low: min(@low, fault.start), high: max(@high, fault.end) }
+}
+
+pub fn Trip.travel(self) -> Int { 2 * (@high - @low) - @work }
+
+// Returns the time that the trip takes, rounded up to a second.
+pub fn Trip.seconds(self, tamper: Tamper) -> Int {
+  claim is_time_enough(tamper, @work, @low, @high, result)
+  claim not is_time_enough(tamper, @work, @low, @high, result - 1)
+
+  scaled = 3600 * (@work * tamper.travel_speed + @travel() * tamper.working_speed)
+  scaled.ceil_div(tamper.working_speed * tamper.travel_speed)
+}
+
+pub type Shift {
+  pub readonly possession: Possession,
+  pub readonly tamper: Tamper,
+  pub readonly limits: Geometry,
+  pub readonly faults: List<Fault>,
+  pub readonly trip: Trip,
+}
+  // The possession ends before any measure of any of its faults reaches its limit.
+  claim every fault in @faults { fault.is_within(@limits, @possession.closes) }
+
+  // The work and travel fit in the possession's hours.
+  claim is_time_enough(
+    @tamper,
+    @trip.work,
+    @trip.low,
+    @trip.high,
+    (@possession.closes - @possession.opens).seconds(),
+  )
+
+  // The trip has all of the work, and reaches the depot and every fault, but goes no further.
+  claim @trip.work == @faults.sum(fault => fault.end - fault.start)
+  claim @trip.low <= @tamper.depot <= @trip.high
+  claim every fault in @faults { @trip.low <= fault.start and fault.end <= @trip.high }
+  claim @trip.low == @tamper.depot or any fault in @faults { fault.start == @trip.low }
+  claim @trip.high == @tamper.depot or any fault in @faults { fault.end == @trip.high }
+
+pub fn Shift.new(possession: Possession, tamper: Tamper, limits: Geometry) -> Shift {
+  Shift { possession, tamper, limits, faults: [], trip: Trip.idle(tamper) }
+}
+
+pub fn Shift.seconds(self) -> Int { @trip.seconds(@tamper) }
+
+pub fn Shift.seconds_with(self, fault: Fault) -> Int { @trip.including(fault).seconds(@tamper) }
+
+pub fn Shift.ends_in_time_for(self, fault: Fault) -> Bool {
+  fault.is_within(@limits, @possession.closes)
+}
+
+// Whether the shift would still keep both rules with this fault added.
+pub spec fn Shift.has_room_for(self, fault: Fault) -> Bool {
+  work = @trip.work + fault.end - fault.start
+  low = min(@trip.low, fault.start)
+  high = max(@trip.high, fault.end)
+  fault.is_within(@limits, @possession.closes)
+    and is_time_enough(@tamper, work, low, high, (@possession.closes - @possession.opens).seconds())
+}
+
+pub fn Shift.can_take(self, fault: Fault) -> Bool {
+  claim result == @has_room_for(fault)
+
+  @ends_in_time_for(fault) and @seconds_with(fault) <= @possession.length().seconds()
+}
+
+pub fn Shift.add(edit self, fault: Fault) {
+  proved require @has_room_for(fault)
+
+  @trip = @trip.including(fault)
+  @faults.push(fault)
+}
+
+// Returns the faults in the order that they're tamped.
+pub fn Shift.route(self) -> List<Fault> { @faults.sorted_by(fault => fault.start) }
