@@ -16,6 +16,7 @@ type Hundredths = Decimal(2)
 type Hours = Hundredths where 0 < it <= 72
 
 pub data Tamper { working_speed: MetresPerHour, travel_speed: MetresPerHour, depot: Chainage }
+  where working_speed <= travel_speed
 
 // The time for which the line is closed to trains and the tamper may be out.
 pub data Possession { opens: Moment, closes: Moment } where opens < closes

@@ -1,7 +1,7 @@
 // Small jobs and faults with round numbers, for the tests of several modules.
 import ./fault { Chainage, Fault }
 import ./geometry { Geometry }
-import ./job { Possession, Tamper }
+import ./job { Job, Possession, Tamper }
 
 // Monday, 4 January 2027.
 pub const survey_day = Moment.from_seconds(1_799_020_800)
@@ -25,5 +25,17 @@ pub fn fault_at(start: Chainage, length: Int, days: F64) -> Fault {
     surveyed: survey_day,
     measures: Geometry { top: 1.0, alignment: 1.0, cant: 1.0, twist: 12.0 - days / 32.0 },
     growth: Geometry.by(_ => 1.0 / 32.0),
+  }
+}
+
+pub fn job_with(take possessions: List<Possession>) -> Job {
+  Job {
+    name: "Sample",
+    length: 20_000,
+    seed: 1,
+    surveyed: survey_day,
+    tamper: sample_tamper,
+    limits: sample_limits,
+    possessions,
   }
 }

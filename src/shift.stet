@@ -22,7 +22,9 @@ pub fn Trip.including(self, fault: Fault) -> Trip {
   Trip { work: @work + fault.length(), low: min(@low, fault.start), high: max(@high, fault.end) }
 }
 
-pub fn Trip.travel(self) -> Int { 2 * (@high - @low) - @work }
+pub fn Trip.span(self) -> Int { @high - @low }
+
+pub fn Trip.travel(self) -> Int { 2 * @span() - @work }
 
 // Returns the time that the trip takes, rounded up to a second.
 pub fn Trip.seconds(self, tamper: Tamper) -> Int {
@@ -88,6 +90,11 @@ pub fn Shift.can_take(self, fault: Fault) -> Bool {
 
 pub fn Shift.add(edit self, fault: Fault) {
   proved require @has_room_for(fault)
+
+  // Adding one fault never makes room for another.
+  claim every other: Fault {
+    if @has_room_for(other) { (old self).has_room_for(other) }
+  }
 
   @trip = @trip.including(fault)
   @faults.push(fault)

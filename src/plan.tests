@@ -1,0 +1,89 @@
+import ./geometry { Measure }
+import ./job { Tamper }
+import ./samples { fault_at, job_with, sample_tamper, survey_day, weekend }
+import ./survey
+
+// Returns the numbers of each shift's faults, and then those of the unmet ones.
+fn outline(job: Job, faults: [Fault]) -> (List<List<Int>>, List<Int>) {
+  plan = make(job, faults)
+  (
+    plan.shifts.map(shift => shift.route().map(fault => fault.number)),
+    plan.unmet.map(fault => fault.number),
+  )
+}
+
+test "with no weekends every fault is unmet, and with no faults every weekend is idle" {
+  expect outline(job_with([]), [fault_at(0, 50, 40.0), fault_at(100, 50, 20.0)]) == ([], [100, 0])
+  expect outline(job_with([weekend(0, 8h)]), []) == ([[]], [])
+}
+
+test "the more urgent fault gets the only room" {
+  faults = [fault_at(0, 400, 60.0), fault_at(500, 400, 20.0)]
+  expect outline(job_with([weekend(0, 1h)]), faults) == ([[500]], [0])
+}
+
+test "of two faults that are as urgent, the first on the line gets the room" {
+  faults = [fault_at(0, 400, 20.0), fault_at(500, 400, 20.0)]
+  expect outline(job_with([weekend(0, 1h)]), faults) == ([[0]], [500])
+}
+
+test "a fault isn't put in a weekend that comes too late, however empty" {
+  job = job_with([weekend(0, 10m), weekend(1, 48h)])
+  expect outline(job, [fault_at(0, 400, 10.0), fault_at(500, 400, 20.0)]) == ([[], [500]], [0])
+}
+
+test "a fault joins the possession that passes it anyway" {
+  job = job_with([weekend(0, 1h), weekend(1, 4h)])
+  faults = [fault_at(1_000, 100, 40.0), fault_at(15_000, 100, 30.0)]
+  expect outline(job, faults) == ([[], [1_000, 15_000]], [])
+}
+
+// Follows the tamper leg by leg, and returns the hours that it takes.
+fn hours_to_tamp(tamper: Tamper, faults: [Fault]) -> F64 {
+  var position = Int(tamper.depot), hours = 0.0
+  for fault in faults.sorted_by(fault => fault.start) {
+    hours += F64((fault.start - position).abs()) / F64(tamper.travel_speed)
+    hours += F64(fault.end - fault.start) / F64(tamper.working_speed)
+    position = fault.end
+  }
+
+  hours + F64((position - tamper.depot).abs()) / F64(tamper.travel_speed)
+}
+
+fn is_sound_at(job: Job, fault: Fault, moment: Moment) -> Bool {
+  days = (moment - job.surveyed).float_seconds() / 86_400.0
+  Measure.all.all(measure => {
+    fault.measures.get(measure) + days * fault.growth.get(measure) < job.limits.get(measure)
+  })
+}
+
+type Depot = Int where 0 <= it <= 20_000
+
+test "a plan for a generated line keeps the spec's rules, worked out afresh" (
+  seed: u64,
+  depot: Depot,
+  lengths: [u8; 6],
+) {
+  var job = job_with([])
+  job.tamper = Tamper { ..sample_tamper, depot }
+  for at, length in lengths {
+    job.possessions.push(weekend(3 * at, 2m * (Int(length) + 1)))
+  }
+
+  faults = survey.find_faults(job.length, seed, survey_day)
+  plan = make(job, faults)
+  listed = plan.shifts.flat_map(shift => copy shift.faults) + plan.unmet
+  expect listed.sorted_by(fault => fault.number) == faults
+
+  rounding = 1e-9
+  for at, shift in plan.shifts {
+    possession = job.possessions[at]
+    hours = possession.length().float_seconds() / 3_600.0
+    expect shift.faults.all(fault => is_sound_at(job, fault, possession.closes))
+    expect hours_to_tamp(job.tamper, shift.faults) <= hours + rounding
+    for fault in plan.unmet {
+      if not is_sound_at(job, fault, possession.closes) { continue }
+      expect hours_to_tamp(job.tamper, shift.faults + [fault]) > hours - rounding
+    }
+  }
+}
