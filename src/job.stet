@@ -14,6 +14,7 @@ const largest_limit = 1_000.0
 
 type Hundredths = Decimal(2)
 type Hours = Hundredths where 0 < it <= 72
+pub const hundredth_of_an_hour = 36s
 
 pub data Tamper { working_speed: MetresPerHour, travel_speed: MetresPerHour, depot: Chainage }
   where working_speed <= travel_speed
@@ -78,7 +79,7 @@ fn read_possession(entry: WeekendEntry, surveyed: Date) -> Possession {
   if date < surveyed { fail Invalid { message: "{date} is before the survey" } }
 
   opens = if entry.opens is some(time_of_day) { date.at(time_of_day) } else { date.start_of_day() }
-  closes = opens + 36s * entry.hours.units
+  closes = opens + hundredth_of_an_hour * entry.hours.units
   end_of_monday = date.start_of_day() + 24h * (9 - date.weekday())
   if closes > end_of_monday {
     fail Invalid { message: "the possession on {date} runs past the end of Monday" }
