@@ -1,0 +1,59 @@
+// The plan as text: a table for each possession, and one of the faults that can't be met.
+import printf
+import unicode { Align }
+import ./fault { Fault }
+import ./job { Job }
+import ./need { Need }
+import ./plan { Plan }
+import ./shift { Shift }
+import ./wording
+
+const fault_headings: List<Text> = ["Fault", "From m", "To m", "Measure", "Reaches its limit"]
+const need_headings: List<Text> = ["Weekend needed", "Hours", "Why it isn't met"]
+const alignments: List<Align> = [:right, :right, :right, :left, :left, :left, :right]
+
+fn fault_cells(job: Job, fault: Fault) -> List<Text> {
+  [
+    "F{fault.number}",
+    "{fault.start}",
+    "{fault.end}",
+    fault.critical_measure(job.limits).name,
+    wording.day_and_time(fault.deadline(job.limits)),
+  ]
+}
+
+fn shift_section(job: Job, shift: Shift) -> Text {
+  possession = shift.possession
+  heading = "{wording.day_and_time(possession.opens)} to {wording.day_and_time(possession.closes)}"
+  if shift.faults.is_empty() { return "{heading}: not used\n" }
+
+  used = wording.hours(Duration.from_seconds(shift.seconds()))
+  load = "{used} of {wording.hours(possession.length())} h"
+  metres =
+    "{shift.trip.work.with_commas()} m tamped, {shift.trip.travel().with_commas()} m travelled"
+  var rows: List<List<Text>> = [fault_headings]
+  for fault in shift.route() { rows.push(fault_cells(job, fault)) }
+  "{heading}: {load}, {metres}\n{unicode.format_table(rows, alignments)}"
+}
+
+fn unmet_section(job: Job, unmet: [Fault]) -> Text {
+  var rows: List<List<Text>> = [fault_headings + need_headings]
+  for fault in unmet {
+    need = Need.of(job, fault)
+    need_cells: List<Text> = [
+      wording.needed_weekend(need),
+      wording.hours(need.length),
+      need.reason.text,
+    ]
+    rows.push(fault_cells(job, fault) + need_cells)
+  }
+
+  "Can't be met\n{unicode.format_table(rows, alignments)}"
+}
+
+pub fn write(job: Job, plan: Plan) -> Text {
+  var text = "{printf.replace_control_chars(job.name)}\n{wording.summary(job, plan)}\n"
+  for shift in plan.shifts { text.add("\n{shift_section(job, shift)}") }
+  if not plan.unmet.is_empty() { text.add("\n{unmet_section(job, plan.unmet)}") }
+  text
+}

@@ -1,0 +1,36 @@
+// How times and totals are written, in the report and the picture alike.
+import time
+import ./job { Job, hundredth_of_an_hour }
+import ./need { Need }
+import ./plan { Plan }
+
+const weekdays = ["Mon", "Tue", "Wed", "Thu", "Fri", "Sat", "Sun"]
+
+pub fn day(moment: Moment) -> Text {
+  date = time.date(moment)
+  "{weekdays[date.weekday() - 1]} {date}"
+}
+
+pub fn day_and_time(moment: Moment) -> Text {
+  clock = time.time_of_day(moment)
+  "{day(moment)} {clock.hour.zero_pad(2)}:{clock.minute.zero_pad(2)}"
+}
+
+// Rounds up, so that nothing looks shorter than it is.
+pub fn hours(length: Duration) -> Text {
+  hundredths = length.seconds().ceil_div(hundredth_of_an_hour.seconds())
+  "{hundredths / 100}.{(hundredths % 100).zero_pad(2)}"
+}
+
+pub fn needed_weekend(need: Need) -> Text {
+  if need.is_past { "{day(need.saturday)} (past)" } else { day(need.saturday) }
+}
+
+pub fn summary(job: Job, plan: Plan) -> Text {
+  planned = plan.shifts.sum(shift => shift.faults.size)
+  faults = (planned + plan.unmet.size).with_noun("fault", "faults")
+  survey = "{job.length.with_commas()} m surveyed on {day(job.surveyed)}"
+  "{survey}. {faults}: {planned.with_commas()} planned, {plan.unmet.size.with_commas()} can't be met."
+}
+
+expect hours(8h) == "8.00" and hours(1h + 1s) == "1.01" and hours(0s) == "0.00"
