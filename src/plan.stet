@@ -3,6 +3,11 @@ import ./fault { Fault }
 import ./job { Job }
 import ./shift { Shift }
 
+// Repacking is a search, so it has a budget: the times that it may try a fault against a shift.
+// That's a few seconds' work, and only a line of many hundreds of kilometres spends it all.
+const repacking_budget = 300_000_000
+const tries_in_each_direction = 10
+
 pub data Plan {
   shifts: List<Shift>,  // one for each possession
   unmet: List<Fault>,   // the most urgent first
@@ -33,7 +38,7 @@ fn idle_shifts(job: Job) -> List<Shift> {
 }
 
 // Finds the shift to which the fault adds the least time, so that neighbours share their travel.
-// The earliest wins a tie.
+// The latest wins a tie, which keeps the early weekends for faults that can't wait.
 fn cheapest_shift(shifts: [Shift], fault: Fault) -> Size? {
   claim match result {
     some(at) => at < shifts.size and shifts[at].has_room_for(fault)
@@ -44,7 +49,7 @@ fn cheapest_shift(shifts: [Shift], fault: Fault) -> Size? {
   for at, shift in shifts {
     if not shift.can_take(fault) { continue }
     cost = shift.trip.including(fault).span() - shift.trip.span()
-    if best is none or cost < least {
+    if best is none or cost <= least {
       best = at
       least = cost
     }
@@ -83,6 +88,31 @@ fn book_each(edit shifts: List<Shift>, job: Job, faults: [Fault]) -> List<Fault>
   left
 }
 
+// Looks for a way to book all of these faults from scratch. Taking them along the line gathers
+// neighbours into one shift, and any that are left over go first in the next try.
+fn repack(job: Job, faults: [Fault]) -> List<Shift>? {
+  claim if result is some(shifts) {
+    are_for(shifts, job)
+      and every fault: Fault { times_booked(shifts, fault) == faults.count_of(fault) }
+  }
+
+  for direction in [1, -1] {
+    var order = faults.sorted_by(fault => direction * fault.start)
+    for _ in 0..tries_in_each_direction {
+      invariant every fault: Fault { order.count_of(fault) == faults.count_of(fault) }
+
+      var shifts = idle_shifts(job)
+      left = book_each(edit shifts, job, order)
+      if left.is_empty() { return shifts }
+
+      numbers = Set.of(left.map(fault => fault.number))
+      order.sort_by(fault => not numbers.has(fault.number))
+    }
+  }
+
+  none
+}
+
 pub fn make(job: Job, faults: [Fault]) -> Plan {
   claim are_for(result.shifts, job)
 
@@ -94,7 +124,37 @@ pub fn make(job: Job, faults: [Fault]) -> Plan {
   // No fault is left out while a possession that ends in time has room for it.
   claim every fault in result.unmet { is_shut_out(result.shifts, fault) }
 
-  var shifts = idle_shifts(job)
-  unmet = book_each(edit shifts, job, faults.sorted_by(fault => fault.deadline(job.limits)))
+  idle = idle_shifts(job)
+  by_urgency = faults.sorted_by(fault => fault.deadline(job.limits))
+  var shifts = idle, booked = List<Fault>(), left = List<Fault>(), budget = repacking_budget
+  for done, fault in by_urgency {
+    invariant are_for(shifts, job)
+    invariant every other: Fault { times_booked(shifts, other) == booked.count_of(other) }
+    invariant every other: Fault {
+      booked.count_of(other) + left.count_of(other) == by_urgency[..done].count_of(other)
+    }
+
+    if cheapest_shift(shifts, fault) is some(at) {
+      shifts[at].add(fault)
+      booked.push(fault)
+      continue
+    }
+
+    // The faults that are booked may be moved to make room, but never dropped.
+    cost = 2 * tries_in_each_direction * (booked.size + 1) * shifts.size
+    if cost <= budget and idle.any(shift => shift.can_take(fault)) {
+      budget -= cost
+      if repack(job, (copy booked) + [fault]) is some(repacked) {
+        shifts = repacked
+        booked.push(fault)
+        continue
+      }
+    }
+
+    left.push(fault)
+  }
+
+  // A later repacking may have made room for a fault that was left out before it.
+  unmet = book_each(edit shifts, job, left)
   Plan { shifts, unmet }
 }

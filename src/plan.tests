@@ -38,6 +38,23 @@ test "a fault joins the possession that passes it anyway" {
   expect outline(job, faults) == ([[], [1_000, 15_000]], [])
 }
 
+test "booked faults are moved when that makes room for another" {
+  // Taken by urgency, the two short faults share a weekend, and leave no room for the last.
+  faults = [
+    fault_at(0, 200, 30.0),
+    fault_at(200, 200, 31.0),
+    fault_at(400, 300, 32.0),
+    fault_at(700, 300, 33.0),
+  ]
+  (shifts, unmet) = outline(job_with([weekend(0, 70m), weekend(1, 70m)]), faults)
+  expect unmet == [] and shifts.all(numbers => numbers.size == 2)
+}
+
+test "an urgent fault isn't dropped for two that can wait" {
+  faults = [fault_at(0, 200, 40.0), fault_at(200, 200, 40.0), fault_at(400, 400, 20.0)]
+  expect outline(job_with([weekend(0, 1h)]), faults) == ([[400]], [0, 200])
+}
+
 // Follows the tamper leg by leg, and returns the hours that it takes.
 fn hours_to_tamp(tamper: Tamper, faults: [Fault]) -> F64 {
   var position = Int(tamper.depot), hours = 0.0
