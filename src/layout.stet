@@ -7,6 +7,7 @@ pub const chart_top = 350.0
 
 // A label needs this much room, and the picture grows until every label has it.
 pub const label_room = 13.0
+pub const weekend_room = 22.0
 const tick_room = 70.0
 const smallest_plot_width = 900.0
 const smallest_chart_height = 420.0
@@ -27,9 +28,10 @@ pub type Layout {
 pub fn Layout.new(job: Job, fault_count: Int) -> Layout {
   end = (job.possessions.last()?.closes else job.surveyed) + 24h * 56
   days = (end - job.surveyed).float_seconds() / 86_400.0
+  height = max(smallest_day_height * days, 1.3 * weekend_room * F64(job.possessions.size))
   Layout {
     right: left + max(smallest_plot_width, 1.3 * label_room * F64(fault_count)).ceil(),
-    chart_bottom: chart_top + max(smallest_chart_height, smallest_day_height * days).ceil(),
+    chart_bottom: chart_top + max(smallest_chart_height, height).ceil(),
     start: job.surveyed,
     end,
     length: job.length,

@@ -1,5 +1,5 @@
 // These tests run the real main on a simulated machine.
-import server/scenarios { CommandResult, run_command }
+import server/scenarios { CommandResult, read_file, run_command }
 
 const example: Str = embed "../examples/ashby.json"
 
@@ -38,6 +38,24 @@ test "a job that's missing or wrong is refused with 2" with scenarios {
     }
 
     expect run_command("").exit_code == 2
+  })
+}
+
+test "--svg saves the picture, the same each time, and the report is still printed" with scenarios {
+  with_job(example, () => {
+    expect run_command("job.json --svg a.svg") == run_command("job.json")
+    expect run_command("job.json --svg b.svg").exit_code == 0
+    expect read_file("a.svg")?.starts_with("<svg ") == true
+    expect read_file("a.svg") == read_file("b.svg")
+  })
+}
+
+test "the picture never replaces the job, and one that can't be saved gives 3" with scenarios {
+  with_job(example, () => {
+    expect run_command("job.json --svg ./job.json")
+      == CommandResult { exit_code: 2, stderr: "tamping: the picture would replace the job file\n" }
+    expect read_file("job.json") == example
+    expect run_command("job.json --svg missing/a.svg").exit_code == 3
   })
 }
 

@@ -1,0 +1,39 @@
+import ./plan
+import ./samples { fault_at, job_with, survey_day, weekend }
+import ./survey
+
+fn drawn(job: Job, faults: [Fault]) -> Text { draw(job, plan.make(job, faults)) }
+
+// Each group is on a line of its own.
+fn group_for(svg: Str, number: Int) -> Text {
+  svg.lines().first_where(line => line.contains("<title>F{number}, ")) else panic("it isn't drawn")
+}
+
+// This chart is 900 pixels for 20 km, and 420 pixels for 70 days: 6 a day, from 350.
+const one_weekend = job_with([weekend(1, 48h)])
+
+test "a planned fault is drawn on its weekend, in its colour, and hangs down to its deadline" {
+  fault = group_for(drawn(one_weekend, [fault_at(9_900, 200, 20.0)]), 9_900)
+  expect fault.contains("<g class='blue'>")
+  expect fault.contains("<rect class='solid' x='595.5' y='429.0' width='9.0' height='10.0'/>")
+  expect fault.contains("<line class='line' x1='600.0' y1='434.0' x2='600.0' y2='470.0'/>")
+}
+
+test "an unmet fault is red, with a ring on the weekend that it would need" {
+  fault = group_for(drawn(one_weekend, [fault_at(9_900, 200, 10.0)]), 9_900)
+  expect fault.contains("<g class='red'>") and fault.contains("needs Sat 2027-01-09.")
+  expect fault.contains("<circle class='ring' cx='600.0' cy='380.0' r='4'/>")
+  expect fault.contains("<line class='dashed' x1='600.0' y1='290.0' x2='600.0' y2='410.0'/>")
+}
+
+test "every fault is drawn once, with or without weekends" (seed: u64, has_weekend: Bool) {
+  faults = survey.find_faults(5_000, seed, survey_day)
+  svg = drawn(if has_weekend { one_weekend } else { job_with([]) }, faults)
+  for fault in faults { expect svg.count("<title>F{fault.number}, ") == 1 }
+  expect not svg.contains("NaN")
+}
+
+test "the line's name can't add markup" {
+  svg = drawn(Job { ..one_weekend, name: "<script>A & B" }, [])
+  expect svg.contains("&lt;script&gt;A &amp; B") and not svg.contains("<script")
+}
