@@ -1,8 +1,10 @@
-// Draws the plan. At the top is the line with its faults. Below it is a chart of chainage against
-// time, in which each fault hangs down past the weekend that treats it to its deadline.
+// Draws the plan. At the top are the faults' measures, over the line itself. Below it is a chart of
+// chainage against time, in which each fault hangs down past the weekend that treats it to its
+// deadline.
 import markup
 import time
 import ./fault { Fault }
+import ./geometry { Measure }
 import ./job { Job }
 import ./layout { Layout, chart_top, label_room, left, overflow_height, spread, weekend_room }
 import ./need { Need }
@@ -14,6 +16,9 @@ import ./wording
 // Red is kept for the faults that can't be met.
 const weekend_colours: List<Colour> = [:blue, :green, :amber, :violet, :teal, :brown, :olive]
 
+const strips_top = 84.0
+const strip_height = 28.0
+const strip_pitch = 37.0
 const track_y = 290.0
 const right_margin = 190.0
 
@@ -69,6 +74,30 @@ fn Picture.grid(self) -> Html {
   Html.join(parts)
 }
 
+fn strip_bottom(measure: Measure) -> F64 {
+  strips_top + strip_pitch * F64(Int(measure)) + strip_height
+}
+
+// Each measure has a strip, whose top edge is its limit.
+fn Picture.strip(self, measure: Measure) -> Html {
+  top = strip_bottom(measure) - strip_height
+  group(:ink, measure.meaning, [
+    rect("panel", left, top, @layout.right - left, strip_height),
+    line("faint", left, top, @layout.right + 5.0, top),
+    label("end", left - 10.0, top + strip_height / 2.0, measure.name),
+    label("quiet", @layout.right + 8.0, top, "limit {@job.limits.get(measure)} mm"),
+  ])
+}
+
+// Bars for the fault's measures at one time. One that's over its limit stops just above its strip.
+fn Picture.bars(self, class: Str, fault: Fault, moment: Moment) -> List<Html> {
+  shares = fault.measures_at(moment) / @job.limits
+  Measure.all.map(measure => {
+    height = strip_height * min(shares.get(measure), 1.2)
+    @block(class, fault, strip_bottom(measure) - height, height)
+  })
+}
+
 fn Picture.track(self) -> Html {
   depot = @layout.x(@job.tamper.depot)
   group(:ink, "The line, and the tamper's depot at {@job.tamper.depot} m", [
@@ -120,6 +149,9 @@ fn Picture.fault(self, entry: Entry, label_x: F64) -> Html {
     @block("solid", fault, track_y - 7.0, 14.0),
   ]
 
+  parts.append(@bars("pale", fault, entry.treated else max(deadline, fault.surveyed)))
+  parts.append(@bars("solid", fault, fault.surveyed))
+
   var outcome = ""
   if entry.treated is some(treated) {
     y = @layout.y(treated)
@@ -142,22 +174,25 @@ fn Picture.fault(self, entry: Entry, label_x: F64) -> Html {
 }
 
 fn key(y: F64) -> Html {
-  colour = weekend_colours[0]
+  (below, second, third) = (y + 22.0, left + 230.0, left + 570.0)
   Html.join([
-    group(colour, "A planned fault", [
-      line("bold", left, y, left + 24.0, y),
-      label("", left + 30.0, y, "the tamper's run"),
-      rect("solid", left + 150.0, y - 5.0, 5.0, 10.0),
-      label("", left + 162.0, y, "fault treated"),
-      line("line", left + 270.0, y - 7.0, left + 270.0, y + 4.0),
-      line("bold", left + 266.0, y + 4.0, left + 274.0, y + 4.0),
-      label("", left + 281.0, y, "its deadline"),
+    group(:blue, "A planned fault", [
+      rect("solid", left + 10.0, y - 5.0, 4.0, 10.0),
+      label("", left + 32.0, y, "a measure at the survey"),
+      rect("pale", left + 10.0, below - 5.0, 4.0, 10.0),
+      label("", left + 32.0, below, "its growth until treated, or too late"),
+      line("bold", second, y, second + 24.0, y),
+      rect("solid", second + 10.0, y - 5.0, 4.0, 10.0),
+      label("", second + 32.0, y, "the tamper's run, and a fault that it treats"),
+      line("line", second + 12.0, below - 7.0, second + 12.0, below + 4.0),
+      line("bold", second + 8.0, below + 4.0, second + 16.0, below + 4.0),
+      label("", second + 32.0, below, "that fault's deadline"),
     ]),
     group(:red, "A fault that can't be met", [
-      cross(left + 400.0, y),
-      label("", left + 411.0, y, "deadline that can't be met"),
-      ring(left + 590.0, y),
-      label("", left + 601.0, y, "the weekend it would need"),
+      ring(third, y),
+      label("", third + 16.0, y, "the weekend that an unmet fault would need"),
+      cross(third, below),
+      label("", third + 16.0, below, "that fault's deadline"),
     ]),
   ])
 }
@@ -173,6 +208,8 @@ pub fn draw(job: Job, plan: Plan) -> Text {
     picture.track(),
   ]
 
+  for measure in Measure.all { parts.push(picture.strip(measure)) }
+
   label_ys = spread(job.possessions.map(possession => layout.y(possession.closes)), weekend_room)
   for at, shift in plan.shifts {
     parts.push(picture.weekend(shift, weekend_colour(at), label_ys[at]))
@@ -183,5 +220,5 @@ pub fn draw(job: Job, plan: Plan) -> Text {
 
   key_y = layout.chart_bottom + overflow_height + 40.0
   parts.push(key(key_y))
-  shapes.document(job.name, layout.right + right_margin, key_y + 30.0, parts)
+  shapes.document(job.name, layout.right + right_margin, key_y + 50.0, parts)
 }

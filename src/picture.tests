@@ -26,6 +26,14 @@ test "an unmet fault is red, with a ring on the weekend that it would need" {
   expect fault.contains("<line class='dashed' x1='600.0' y1='290.0' x2='600.0' y2='410.0'/>")
 }
 
+test "a measure's bar shows its share of the limit, at the survey and when it's treated" {
+  // The twist is 6 mm of 12 at the survey, and 6.4375 mm two weeks later. A strip is 28 pixels
+  // high.
+  fault = group_for(drawn(one_weekend, [fault_at(9_900, 200, 192.0)]), 9_900)
+  expect fault.contains("<rect class='solid' x='595.5' y='209.0' width='9.0' height='14.0'/>")
+  expect fault.contains("<rect class='pale' x='595.5' y='208.0' width='9.0' height='15.0'/>")
+}
+
 test "every fault is drawn once, with or without weekends" (seed: u64, has_weekend: Bool) {
   faults = survey.find_faults(5_000, seed, survey_day)
   svg = drawn(if has_weekend { one_weekend } else { job_with([]) }, faults)
