@@ -14,7 +14,7 @@ test "every fault of the example is printed once" with scenarios {
     expect result.stdout.starts_with("Ashby to Kirkholm\n40,000 m surveyed on Mon 2027-01-04.")
 
     numbers = result.stdout.words().filter_map(word => word.strip_prefix("F")?.to_int())
-    faults = survey.find_faults(40_000, 3, Moment.epoch())
+    faults = survey.find_faults(40_000, 2, Moment.epoch())
     expect numbers.sorted() == faults.map(fault => fault.number)
   })
 }
@@ -23,18 +23,18 @@ test "a run repeats exactly, and --seed replaces the job's seed" with scenarios 
   with_job(example, () => {
     first = run_command("job.json")
     expect run_command("job.json") == first
-    expect run_command("job.json --seed 3") == first
+    expect run_command("job.json --seed 2") == first
     expect run_command("job.json --seed 4").stdout != first.stdout
   })
 }
 
 test "a job that's missing or wrong is refused with 2" with scenarios {
-  with_job(example.replace("01-23", "01-22"), () => {
+  with_job(example.replace("02-13", "02-12"), () => {
     expect run_command("x")
       == CommandResult { exit_code: 2, stderr: "tamping: \"x\": no such file or folder\n" }
     expect run_command("job.json") == CommandResult {
       exit_code: 2,
-      stderr: "tamping: job.json: 2027-01-22 isn't a Saturday or a Sunday\n",
+      stderr: "tamping: job.json: 2027-02-12 isn't a Saturday or a Sunday\n",
     }
 
     expect run_command("").exit_code == 2

@@ -20,6 +20,7 @@ const strips_top = 84.0
 const strip_height = 28.0
 const strip_pitch = 37.0
 const track_y = 290.0
+const row_height = 18.0
 const right_margin = 190.0
 
 // A fault, with the time by which it's treated if it's in the plan.
@@ -138,6 +139,11 @@ fn Picture.middle(self, fault: Fault) -> F64 {
   (@layout.x(fault.start) + @layout.x(fault.end)) / 2.0
 }
 
+fn limit_reached(job: Job, fault: Fault) -> Text {
+  measure = fault.critical_measure(job.limits)
+  "{measure.name} reaches its limit on {wording.day_and_time(fault.deadline(job.limits))}"
+}
+
 fn Picture.fault(self, entry: Entry, label_x: F64) -> Html {
   fault = entry.fault
   x = @middle(fault)
@@ -169,8 +175,7 @@ fn Picture.fault(self, entry: Entry, label_x: F64) -> Html {
   }
 
   place = "F{fault.number}, {fault.start} to {fault.end} m"
-  limit = "{fault.critical_measure(@job.limits).name} reaches its limit on {wording.day_and_time(deadline)}"
-  group(entry.colour, "{place}: {limit}. {outcome}", parts)
+  group(entry.colour, "{place}: {limit_reached(@job, fault)}. {outcome}", parts)
 }
 
 fn key(y: F64) -> Html {
@@ -197,6 +202,29 @@ fn key(y: F64) -> Html {
   ])
 }
 
+// Lists the faults that can't be met, a line for each from `top` down.
+fn unmet_list(job: Job, unmet: [Fault], top: F64) -> Html {
+  var parts: List<Html> = [label("heading tinted end", left - 10.0, top, "Can't be met")]
+  for at, fault in unmet {
+    y = top + row_height * F64(at)
+    need = Need.of(job, fault)
+    parts.extend([
+      label("tinted", left + 10.0, y, "F{fault.number}"),
+      label("", left + 60.0, y, "{fault.start} to {fault.end} m"),
+      label("", left + 210.0, y, limit_reached(job, fault)),
+      label(
+        "tinted",
+        left + 500.0,
+        y,
+        "needs {wording.hours(need.length)} h on {wording.needed_weekend(need)}",
+      ),
+      label("quiet", left + 745.0, y, need.reason.text),
+    ])
+  }
+
+  group(:red, "Faults that can't be met", parts)
+}
+
 pub fn draw(job: Job, plan: Plan) -> Text {
   entries = entries_along_the_line(plan)
   layout = Layout.new(job, entries.size)
@@ -220,5 +248,9 @@ pub fn draw(job: Job, plan: Plan) -> Text {
 
   key_y = layout.chart_bottom + overflow_height + 40.0
   parts.push(key(key_y))
-  shapes.document(job.name, layout.right + right_margin, key_y + 50.0, parts)
+
+  list_top = key_y + 60.0
+  if not plan.unmet.is_empty() { parts.push(unmet_list(job, plan.unmet, list_top)) }
+  height = list_top + row_height * F64(plan.unmet.size) + 10.0
+  shapes.document(job.name, layout.right + right_margin, height, parts)
 }

@@ -34,6 +34,12 @@ test "a measure's bar shows its share of the limit, at the survey and when it's 
   expect fault.contains("<rect class='pale' x='595.5' y='208.0' width='9.0' height='15.0'/>")
 }
 
+test "unmet faults are listed under the chart, if there are any" {
+  expect drawn(one_weekend, [fault_at(4_750, 500, 10.0)])
+    .contains(">needs 2.00 h on Sat 2027-01-09<")
+  expect not drawn(one_weekend, [fault_at(4_750, 500, 20.0)]).contains(">needs ")
+}
+
 test "every fault is drawn once, with or without weekends" (seed: u64, has_weekend: Bool) {
   faults = survey.find_faults(5_000, seed, survey_day)
   svg = drawn(if has_weekend { one_weekend } else { job_with([]) }, faults)
