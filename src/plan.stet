@@ -4,7 +4,7 @@ import ./job { Job }
 import ./shift { Shift }
 
 // Repacking is a search, so it has a budget: the times that it may try a fault against a shift.
-// That's a few seconds' work, and only a line of many hundreds of kilometres spends it all.
+// That's a second or two of work, and only a line of many hundreds of kilometres spends it all.
 const repacking_budget = 300_000_000
 const tries_in_each_direction = 10
 

@@ -1,0 +1,64 @@
+#!/usr/bin/env python3
+# Plans the longest line that's allowed, over ten years of weekends, with the built program. Then it
+# checks the spec's rules against what was printed and drawn, sharing no code with the program.
+import datetime
+import json
+import os
+import re
+import subprocess
+from fractions import Fraction
+from xml.etree import ElementTree
+
+LENGTH, DEPOT, WORKING, TRAVEL, HOURS = 10_000_000, 5_000_000, 900, 250_000, 48
+saturdays = [datetime.date(2027, 1, 9) + datetime.timedelta(weeks=n) for n in range(520)]
+with open("job.json", "w") as file:
+    json.dump({
+        "length_m": LENGTH,
+        "surveyed": "2027-01-04",
+        "tamper": {"working_m_per_hour": WORKING, "travel_km_per_hour": TRAVEL // 1000, "depot_m": DEPOT},
+        "limits_mm": {"top": 20, "alignment": 16, "cant": 14, "twist": 12},
+        "weekends": [{"date": str(day), "hours": HOURS} for day in saturdays],
+    }, file)
+
+command = [os.environ["PROGRAM"], "job.json", "--svg", "plan.svg"]
+report = subprocess.run(command, check=True, stdout=subprocess.PIPE, text=True, timeout=120).stdout
+summary, *shifts, unmet = report.split("\n\n")
+
+
+def times(text):
+    return [datetime.datetime.fromisoformat(t) for t in re.findall(r"\d{4}-\d\d-\d\d \d\d:\d\d", text)]
+
+
+def faults(section):
+    for row in section.splitlines()[2:]:
+        number, start, end = row.split()[:3]
+        yield int(number[1:]), int(start), int(end), times(row)[0], row
+
+
+numbers = []
+assert len(shifts) == len(saturdays)
+for saturday, shift in zip(saturdays, shifts):
+    opens, closes = times(shift)[:2]
+    assert opens.date() == saturday and closes - opens == datetime.timedelta(hours=HOURS)
+    position, hours = DEPOT, 0
+    for number, start, end, deadline, row in faults(shift):
+        assert 0 <= start < end <= LENGTH and closes <= deadline, row  # Seconds aren't printed.
+        hours += Fraction(abs(start - position), TRAVEL) + Fraction(end - start, WORKING)
+        position = end
+        numbers.append(number)
+    assert hours + Fraction(abs(position - DEPOT), TRAVEL) <= HOURS, saturday
+
+planned = len(numbers)
+for number, _, _, deadline, row in faults(unmet):
+    needed = datetime.date.fromisoformat(re.findall(r"Sat (\S+)", row)[-1])
+    assert needed.weekday() == 5 and 0 <= (deadline.date() - needed).days <= 9, row
+    numbers.append(number)
+
+# One tamper can reach only a part of so long a line before the limits do.
+assert planned > 1_000 and len(numbers) > 10_000
+assert f"{len(numbers):,} faults: {planned:,} planned" in summary
+assert sorted(numbers) == list(range(1, len(numbers) + 1))
+
+titles = ElementTree.parse("plan.svg").iter("{http://www.w3.org/2000/svg}title")
+drawn = [int(match[1]) for title in titles if (match := re.match(r"F(\d+), ", title.text))]
+assert drawn == sorted(numbers)
