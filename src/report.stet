@@ -48,7 +48,7 @@ fn unmet_section(job: Job, unmet: [Fault]) -> Text {
     rows.push(fault_cells(job, fault) + need_cells)
   }
 
-  "Can't be met\n{unicode.format_table(rows, alignments)}"
+  "Can't be met (the hours are for that fault alone, from 00:00 on the Saturday)\n{unicode.format_table(rows, alignments)}"
 }
 
 pub fn write(job: Job, plan: Plan) -> Text {
