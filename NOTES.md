@@ -16,3 +16,22 @@
 5. The weekend that's named for an unmet fault is early enough, and no later one is.
 6. Faults lie on the line, at whole metres of chainage, and never overlap.
 7. The same job always gives the same faults, plan and picture.
+
+## Other rules
+- A measure that equals its limit has reached it. Measures grow at a steady rate from 00:00 on the day
+  of the survey.
+- The faults depend only on the seed and the line's length, and never on the limits or the weekends.
+  None is shorter than 20 m.
+- One tamping puts all of a fault's measures right, and the fault doesn't come back.
+- A fault is tamped whole, in one possession. The tamper works toward higher chainage, and takes no
+  time to set up or reverse.
+- Faults are offered room in order of deadline, and then of chainage. One that has room may be moved
+  to another possession, but is never dropped for a less urgent one.
+- A fault goes where it adds the least travel, and to the latest such possession. So an early weekend
+  may go unused, and a fault may be treated just before its limit.
+- A fault that doesn't fit is listed as unmet even if its deadline is after the last weekend on offer.
+- A fault that's over its limit at the survey is unmet. Its deadline is worked back from its growth,
+  and the weekend that it needed is marked "(past)".
+- Times have no zone, and clock changes are ignored. Hours are printed rounded up, and deadlines
+  rounded down to the minute.
+- `--svg` refuses to replace the job file.
