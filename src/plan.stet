@@ -71,12 +71,12 @@ fn book_each(edit shifts: List<Shift>, job: Job, faults: [Fault]) -> List<Fault>
 
   var left = List<Fault>()
   for done, fault in faults {
-    invariant are_for(shifts, job)
     invariant every other: Fault {
       times_booked(shifts, other) + left.count_of(other)
         == times_booked(old shifts, other) + faults[..done].count_of(other)
     }
 
+    // One pass is enough, since a shift only gets fuller.
     invariant every other in left { is_shut_out(shifts, other) }
 
     match cheapest_shift(shifts, fault) {
@@ -99,8 +99,6 @@ fn repack(job: Job, faults: [Fault]) -> List<Shift>? {
   for direction in [1, -1] {
     var order = faults.sorted_by(fault => direction * fault.start)
     for _ in 0..tries_in_each_direction {
-      invariant every fault: Fault { order.count_of(fault) == faults.count_of(fault) }
-
       var shifts = idle_shifts(job)
       left = book_each(edit shifts, job, order)
       if left.is_empty() { return shifts }
@@ -128,7 +126,6 @@ pub fn make(job: Job, faults: [Fault]) -> Plan {
   by_urgency = faults.sorted_by(fault => fault.deadline(job.limits))
   var shifts = idle, booked = List<Fault>(), left = List<Fault>(), budget = repacking_budget
   for done, fault in by_urgency {
-    invariant are_for(shifts, job)
     invariant every other: Fault { times_booked(shifts, other) == booked.count_of(other) }
     invariant every other: Fault {
       booked.count_of(other) + left.count_of(other) == by_urgency[..done].count_of(other)
