@@ -12,7 +12,8 @@
 1. A scheduled fault is treated in a possession that ends before any of its measures reaches its limit.
 2. The work and travel in a possession never exceed its hours.
 3. Each fault appears once, either in the plan or in the list of those that can't be met.
-4. No fault is listed as unmet while a possession that ends in time still has room for it.
+4. No fault is listed as unmet while a possession that ends in time still has room for it, or would
+   have if its less urgent faults were taken out.
 5. The weekend that's named for an unmet fault is early enough, and no later one is.
 6. Faults lie on the line, at whole metres of chainage, and never overlap.
 7. The same job always gives the same faults, plan and picture.

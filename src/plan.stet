@@ -111,6 +111,30 @@ fn repack(job: Job, faults: [Fault]) -> List<Shift>? {
   none
 }
 
+// Books the faults afresh, each where a repacking has put it, and returns how many it has dealt
+// with. The repacking may have opened up room for a fault that was left out earlier. If so, that
+// one takes it, and this stops there, since the less urgent ones have to be packed around it.
+fn rebook(job: Job, by_urgency: [Fault], repacked: [Shift]) -> (Plan, Size) {
+  var places = Map<Int, Size>()
+  for at, shift in repacked {
+    for fault in shift.faults { places[fault.number] = at }
+  }
+
+  var plan = Plan { shifts: idle_shifts(job), unmet: [] }
+  for done, fault in by_urgency {
+    if places.get(fault.number) is some(at) and plan.shifts[at].can_take(fault) {
+      plan.shifts[at].add(fault)
+    } else if cheapest_shift(plan.shifts, fault) is some(at) {
+      plan.shifts[at].add(fault)
+      return (plan, done + 1)
+    } else {
+      plan.unmet.push(fault)
+    }
+  }
+
+  (plan, by_urgency.size)
+}
+
 pub fn make(job: Job, faults: [Fault]) -> Plan {
   claim are_for(result.shifts, job)
 
@@ -124,34 +148,29 @@ pub fn make(job: Job, faults: [Fault]) -> Plan {
 
   idle = idle_shifts(job)
   by_urgency = faults.sorted_by(fault => fault.deadline(job.limits))
-  var shifts = idle, booked = List<Fault>(), left = List<Fault>(), budget = repacking_budget
-  for done, fault in by_urgency {
-    invariant every other: Fault { times_booked(shifts, other) == booked.count_of(other) }
-    invariant every other: Fault {
-      booked.count_of(other) + left.count_of(other) == by_urgency[..done].count_of(other)
-    }
-
-    if cheapest_shift(shifts, fault) is some(at) {
-      shifts[at].add(fault)
-      booked.push(fault)
+  var plan = Plan { shifts: idle, unmet: [] }, done = 0, budget = repacking_budget
+  while done < by_urgency.size {
+    fault = by_urgency[done]
+    done += 1
+    if cheapest_shift(plan.shifts, fault) is some(at) {
+      plan.shifts[at].add(fault)
       continue
     }
 
-    // The faults that are booked may be moved to make room, but never dropped.
-    cost = 2 * tries_in_each_direction * (booked.size + 1) * shifts.size
+    // The faults that are booked may be moved to make room, but never dropped for this one.
+    cost = 2 * tries_in_each_direction * (done - plan.unmet.size) * idle.size
     if cost <= budget and idle.any(shift => shift.can_take(fault)) {
       budget -= cost
-      if repack(job, (copy booked) + [fault]) is some(repacked) {
-        shifts = repacked
-        booked.push(fault)
+      booked = plan.shifts.flat_map(shift => copy shift.faults)
+      if repack(job, booked + [fault]) is some(repacked) {
+        budget -= plan.unmet.size * idle.size  // Rebooking tries each of those again.
+        (plan, done) = rebook(job, by_urgency[..done], repacked)
         continue
       }
     }
 
-    left.push(fault)
+    plan.unmet.push(fault)
   }
 
-  // A later repacking may have made room for a fault that was left out before it.
-  unmet = book_each(edit shifts, job, left)
-  Plan { shifts, unmet }
+  plan
 }

@@ -1,5 +1,6 @@
+import random
 import ./geometry { Measure }
-import ./job { Tamper }
+import ./job { Tamper, parse }
 import ./samples { fault_at, job_with, sample_tamper, survey_day, weekend }
 import ./survey
 
@@ -103,4 +104,78 @@ test "a plan for a generated line keeps the spec's rules, worked out afresh" (
       expect hours_to_tamp(job.tamper, shift.faults + [fault]) > hours - rounding
     }
   }
+}
+
+// Returns the unmet faults that a possession could take in place of its less urgent ones.
+fn passed_over(job: Job, plan: Plan) -> List<Int> {
+  rounding = 1e-9
+  wronged = plan.unmet.filter(fault => plan.shifts.any(shift => {
+    deadline = fault.deadline(job.limits)
+    kept = shift.faults.filter(other => other.deadline(job.limits) <= deadline)
+    hours = shift.possession.length().float_seconds() / 3_600.0
+    is_sound_at(job, fault, shift.possession.closes)
+      and hours_to_tamp(job.tamper, kept + [fault]) <= hours - rounding
+  }))
+
+  wronged.map(fault => fault.number)
+}
+
+// It has too little room for its faults, so it's repacked often.
+const crowded_job = `
+  {
+    "length_m": 82000,
+    "seed": 157,
+    "surveyed": "2027-01-04",
+    "tamper": {"working_m_per_hour": 300, "travel_km_per_hour": 30, "depot_m": 2152},
+    "limits_mm": {"top": 20, "alignment": 16, "cant": 14, "twist": 12},
+    "weekends": [
+      {"date": "2027-02-06", "opens": "22:00", "hours": 5},
+      {"date": "2027-02-20", "opens": "22:00", "hours": 5},
+      {"date": "2027-03-13", "opens": "22:00", "hours": 6},
+      {"date": "2027-04-03", "opens": "22:00", "hours": 5}
+    ]
+  }
+  `
+
+test "room that a later repacking opens up goes to the urgent fault that was left out" {
+  // F2 was once unmet, while the last possession treated F6, F12 and F19, which could wait longer.
+  job = parse(crowded_job)
+  faults = survey.find_faults(job.length, job.seed, job.surveyed)
+  plan = make(job, faults)
+  expect passed_over(job, plan) == []
+  expect plan.shifts[3].faults.any(fault => fault.number == 2)
+  expect_none_dropped(job, faults)
+}
+
+// Noise is too slow to give the many plans that it takes to meet a late repacking.
+fn crowded_line(edit rng: random.Rng) -> (Job, List<Fault>) {
+  var job = job_with(List.filled_by(3, week => weekend(week, 1m * (90 + rng.below(120)))))
+  job.tamper = Tamper { ..sample_tamper, depot: rng.below(8_000) }
+  (job, List.filled_by(14, at => fault_at(600 * at, 20 + rng.below(500), F64(6 + rng.below(40)))))
+}
+
+test "no fault on a crowded line is passed over for less urgent ones" (seed: u64) {
+  var rng = random.new(seed)
+  for _ in 0..10 {
+    (job, faults) = crowded_line(edit rng)
+    expect passed_over(job, make(job, faults)) == []
+  }
+}
+
+// Less urgent faults may change which of the urgent ones are met, but the first change must be for
+// the better.
+fn expect_none_dropped(job: Job, faults: [Fault]) {
+  by_urgency = faults.sorted_by(fault => fault.deadline(job.limits))
+  unmet = make(job, faults).unmet
+  for count in 0..faults.size {
+    urgent = by_urgency[..count]
+    unmet_alone = make(job, urgent).unmet
+    expect urgent.map(fault => unmet.has(fault)) <= urgent.map(fault => unmet_alone.has(fault))
+  }
+}
+
+test "a fault that has room loses it only to a more urgent one" (seed: u64) {
+  var rng = random.new(seed)
+  (job, faults) = crowded_line(edit rng)
+  expect_none_dropped(job, faults)
 }
