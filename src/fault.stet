@@ -1,8 +1,14 @@
 // A fault is a stretch of track whose geometry gets steadily worse until it's tamped.
-import ./geometry { Geometry, Measure }
+import ./geometry { Geometry, Limits, Measure }
 
 // 10,000 km is longer than any railway line.
 pub type Chainage = Int where 0 <= it <= 10_000_000
+
+// These ranges keep every deadline well inside what a Moment can hold. Above all, every measure
+// grows, or it would have no deadline.
+pub type SurveyTime = Moment where it.seconds().abs() <= 40_000_000_000  // about 700 to 3200
+type Millimetres = Geometry where it.is_between(0.0, 100.0)
+type DailyGrowth = Geometry where it.is_between(0.001, 10.0)
 
 const seconds_per_day = 86_400.0
 
@@ -10,9 +16,9 @@ pub data Fault {
   number: Int,
   start: Chainage,
   end: Chainage,
-  surveyed: Moment,
-  measures: Geometry,  // in millimetres, at the survey
-  growth: Geometry,    // in millimetres a day
+  surveyed: SurveyTime,
+  measures: Millimetres,  // at the survey
+  growth: DailyGrowth,    // in millimetres
 } where start < end
 
 pub fn Fault.length(self) -> Int { @end - @start }
@@ -31,6 +37,27 @@ pub fn Fault.is_within(self, limits: Geometry, moment: Moment) -> Bool {
   @measures_at(moment).is_below(limits)
 }
 
+// A fault never gets better by itself.
+pub proof fn only_worsens(fault: Fault, limits: Geometry, earlier: Moment, later: Moment) {
+  require earlier <= later
+  claim if fault.is_within(limits, later) { fault.is_within(limits, earlier) }
+
+  spec sooner = (earlier - fault.surveyed).float_seconds() / 86_400.0
+  spec days = (later - fault.surveyed).float_seconds() / 86_400.0
+  prove earlier - fault.surveyed <= later - fault.surveyed
+  prove -1e8 <= sooner <= days <= 1e8
+  grows(fault.measures.top, fault.growth.top, sooner, days)
+  grows(fault.measures.alignment, fault.growth.alignment, sooner, days)
+  grows(fault.measures.cant, fault.growth.cant, sooner, days)
+  grows(fault.measures.twist, fault.growth.twist, sooner, days)
+}
+
+// Rounding may hide a measure's growth, but never reverses it.
+proof fn grows(measure: F64, growth: F64, sooner: F64, days: F64) {
+  require 0.0 <= measure <= 100.0, 0.001 <= growth <= 10.0, -1e8 <= sooner <= days <= 1e8
+  claim measure + growth * sooner <= measure + growth * days
+}
+
 fn Fault.days_left(self, limits: Geometry) -> Geometry { (limits - @measures) / @growth }
 
 // Returns the measure that reaches its limit first.
@@ -38,15 +65,42 @@ pub fn Fault.critical_measure(self, limits: Geometry) -> Measure { @days_left(li
 
 // Returns the first second at which a measure has reached its limit. That's before the survey if
 // the survey found the fault already over it.
-pub fn Fault.deadline(self, limits: Geometry) -> Moment {
+pub fn Fault.deadline(self, limits: Limits) -> Moment {
+  claim never panics
+  claim terminates
   claim not @is_within(limits, result) and @is_within(limits, result - 1s)
+  claim every moment: Moment {
+    if moment >= result { not @is_within(limits, moment) }
+  } by {
+    only_worsens(self, limits, result, moment)
+  }
+
+  claim every moment: Moment {
+    if moment <= result - 1s { @is_within(limits, moment) }
+  } by {
+    only_worsens(self, limits, moment, result - 1s)
+  }
 
   days = @days_left(limits).get(@critical_measure(limits))
   seconds = (days * seconds_per_day).to_int() else panic("every fault grows")
 
   // The division rounds, so the measures themselves settle the exact second.
   var moment = @surveyed + Duration.from_seconds(seconds)
-  while @is_within(limits, moment) { moment += 1s }
-  while not @is_within(limits, moment - 1s) { moment -= 1s }
+  while @is_within(limits, moment) {
+    decreases (1 << 59) - moment.micros()
+
+    prove (moment - @surveyed).float_seconds() / 86_400.0 <= 2e6
+    prove (moment - @surveyed).micros() <= 200_000_000_000_000_000
+    moment += 1s
+  }
+
+  while not @is_within(limits, moment - 1s) {
+    decreases (1 << 59) + moment.micros()
+
+    prove (moment - 1s - @surveyed).float_seconds() / 86_400.0 >= -2e6
+    prove (moment - 1s - @surveyed).micros() >= -200_000_000_000_000_000
+    moment -= 1s
+  }
+
   moment
 }

@@ -36,6 +36,14 @@ test "a fault that's already over its limit has a deadline before the survey" {
   expect fault.deadline(limits) == survey - 48h
 }
 
+test "the slowest growth has a deadline, however far off, at either end of the calendar" {
+  surveyed = Moment.from_seconds(each(-40_000_000_000, 40_000_000_000))
+  (size, limit, days) = each((0.0, 1_000.0, 1_000_000), (100.0, 1e-300, -100_000))
+  fault = Fault { ..fault_with(Geometry.by(_ => size), Geometry.by(_ => 0.001)), surveyed }
+  expect fault.deadline(Geometry.by(_ => limit)) - surveyed
+    == 24h * days + if size > 0.0 { 1s } else { 0s }
+}
+
 test "a fault is within its limits before its deadline, and never from then on" (
   sizes: [u8; 4],
   rates: [u8; 4],

@@ -12,6 +12,12 @@ pub table Measure | meaning: Str {
 pub data Geometry { top: F64, alignment: F64, cant: F64, twist: F64 }
 pub Geometry is vector
 
+// In millimetres, and far above any real limit.
+pub const largest_limit = 1_000.0
+
+pub type Limits = Geometry
+  where Geometry.by(_ => 0.0).is_below(it), it.is_between(0.0, largest_limit)
+
 pub fn Geometry.by(value: fn(Measure) -> F64) -> Geometry {
   Geometry {
     top: value(:top),
@@ -44,6 +50,13 @@ pub fn Geometry.is_below(self, limits: Geometry) -> Bool {
     and @alignment < limits.alignment
     and @cant < limits.cant
     and @twist < limits.twist
+}
+
+pub fn Geometry.is_between(self, low: F64, high: F64) -> Bool {
+  low <= @top <= high
+    and low <= @alignment <= high
+    and low <= @cant <= high
+    and low <= @twist <= high
 }
 
 pub fn Geometry.smallest(self) -> Measure {

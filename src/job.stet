@@ -1,8 +1,8 @@
 // What the planner gives: the line, the tamper, the limits and the weekends.
 import json { Json }
 import time { Date, TimeOfDay }
-import ./fault { Chainage }
-import ./geometry { Geometry, Measure }
+import ./fault { Chainage, SurveyTime }
+import ./geometry { Geometry, Limits, Measure, largest_limit }
 
 // These ranges are far wider than any real value. They keep every date that's worked out from them
 // inside the calendar.
@@ -10,7 +10,6 @@ pub type MetresPerHour = Int where 1 <= it <= 1_000_000
 type Kilometres = Decimal(3)
 type KilometresPerHour = Kilometres where 1 <= it <= 1_000
 type Day = Date where 1900 <= it.year <= 2999, "must be in the years 1900 to 2999"
-const largest_limit = 1_000.0
 
 type Hundredths = Decimal(2)
 type Hours = Hundredths where 0 < it <= 72
@@ -28,9 +27,9 @@ pub data Job {
   name: Text,
   length: Chainage,
   seed: u64,
-  surveyed: Moment,
+  surveyed: SurveyTime,
   tamper: Tamper,
-  limits: Geometry,
+  limits: Limits,
   possessions: List<Possession>,  // in order of time
 }
 

@@ -1,6 +1,6 @@
 // Stands in for a track recording run: it makes up a line's faults from noise.
 import extra/perlin
-import ./fault { Chainage, Fault }
+import ./fault { Chainage, Fault, SurveyTime }
 import ./geometry { Geometry }
 
 // Track that's rougher than this is a fault, unless the stretch is too short to be worth tamping.
@@ -24,8 +24,13 @@ fn Track.noise(
   chainage: Int,
   octaves: perlin.Octaves = 1,
 ) -> F64 {
+  claim -1.0 <= result <= 1.0
+
   noise = perlin.Noise { grid_spacing: wavelength, seed: @seed, octaves }
-  noise.sample(F64(chainage), (F64(lane) + 0.37) * lane_width)
+  value = noise.sample(F64(chainage), (F64(lane) + 0.37) * lane_width)
+
+  // perlin documents this range, but doesn't prove it, and every fault's growth depends on it.
+  value.max_ignoring_nan(-1.0).min_ignoring_nan(1.0)
 }
 
 // From -1 for rock to 1 for wet clay. Soft ground has more faults, and they grow faster.
@@ -35,7 +40,12 @@ fn Track.roughness(self, chainage: Int) -> F64 {
   @noise(1, 520.0, chainage, octaves: 2) + 0.2 * @softness(chainage)
 }
 
-fn Track.fault(self, number: Int, start: Chainage, end: Chainage, surveyed: Moment) -> Fault {
+fn Track.fault(self, number: Int, start: Chainage, end: Chainage, surveyed: SurveyTime) -> Fault {
+  require start < end
+
+  // Whatever the noise, the measures and their growth are in the ranges that a Fault allows.
+  claim never panics except [perlin.Noise.sum_octaves]
+
   middle = (start + end) / 2
   size = Geometry.by(measure => 1.0 + 0.5 * @noise(2 + Int(measure), 700.0, middle))
   pace = Geometry.by(measure => 1.0 + 0.8 * @noise(6 + Int(measure), 1_100.0, middle))
@@ -51,13 +61,17 @@ fn Track.fault(self, number: Int, start: Chainage, end: Chainage, surveyed: Mome
 
 // Returns the faults in order of chainage, numbered from 1. They depend on the seed alone, and not
 // on the limits or the weekends, so that a planner can try several plans for the same line.
-pub fn find_faults(length: Chainage, seed: u64, surveyed: Moment) -> List<Fault> {
+pub fn find_faults(length: Chainage, seed: u64, surveyed: SurveyTime) -> List<Fault> {
   claim every at, fault in result { fault.number == at + 1 and fault.end <= length }
+  claim every fault in result { fault.end - fault.start >= 20 and fault.surveyed == surveyed }
   claim every at in 1..result.size { result[at - 1].end < result[at].start }
 
   track = Track { seed }
   var faults = List<Fault>(), start = 0
   for metre in 0..=length {
+    invariant every fault in faults { fault.end < start }
+    invariant every at in 1..faults.size { faults[at - 1].end < faults[at].start }
+
     if metre < length and track.roughness(metre) > fault_roughness { continue }
     if metre - start >= shortest_fault {
       faults.push(track.fault(faults.size + 1, start, metre, surveyed))
