@@ -11,6 +11,7 @@ type Millimetres = Geometry where it.is_between(0.0, 100.0)
 type DailyGrowth = Geometry where it.is_between(0.001, 10.0)
 
 const seconds_per_day = 86_400.0
+const farthest_deadline = 2_000_000 * 86_400  // in seconds from the survey
 
 pub data Fault {
   number: Int,
@@ -81,26 +82,36 @@ pub fn Fault.deadline(self, limits: Limits) -> Moment {
     only_worsens(self, limits, moment, result - 1s)
   }
 
-  days = @days_left(limits).get(@critical_measure(limits))
-  seconds = (days * seconds_per_day).to_int() else panic("every fault grows")
+  // Dividing by the growth would round, so this bisects, and the measures settle the exact second.
+  var within = -farthest_deadline, over = farthest_deadline
+  while over - within > 1 {
+    invariant -farthest_deadline <= within < over <= farthest_deadline
+    invariant @is_within(limits, @after(within)) and not @is_within(limits, @after(over))
 
-  // The division rounds, so the measures themselves settle the exact second.
-  var moment = @surveyed + Duration.from_seconds(seconds)
-  while @is_within(limits, moment) {
-    decreases (1 << 59) - moment.micros()
-
-    prove (moment - @surveyed).float_seconds() / 86_400.0 <= 2e6
-    prove (moment - @surveyed).micros() <= 200_000_000_000_000_000
-    moment += 1s
+    middle = (within + over).floor_div(2)
+    if @is_within(limits, @after(middle)) { within = middle } else { over = middle }
   }
 
-  while not @is_within(limits, moment - 1s) {
-    decreases (1 << 59) + moment.micros()
+  @after(over)
+}
 
-    prove (moment - 1s - @surveyed).float_seconds() / 86_400.0 >= -2e6
-    prove (moment - 1s - @surveyed).micros() >= -200_000_000_000_000_000
-    moment -= 1s
+fn Fault.after(self, seconds: Int) -> Moment { @surveyed + Duration.from_seconds(seconds) }
+
+// Of two faults with one deadline, the first on the line is the more urgent.
+pub spec fn Fault.is_less_urgent(self, other: Fault, limits: Limits) -> Bool {
+  @deadline(limits) > other.deadline(limits)
+    or @deadline(limits) == other.deadline(limits) and @start > other.start
+}
+
+pub fn most_urgent_first(faults: [Fault], limits: Limits) -> List<Fault> {
+  claim is_permutation(result, faults)
+  claim are_by_urgency(result, limits)
+
+  faults.sorted_by(fault => (fault.deadline(limits), fault.start))
+}
+
+pub spec fn are_by_urgency(faults: [Fault], limits: Limits) -> Bool {
+  every later in 0..faults.size {
+    every at in 0..later { not faults[at].is_less_urgent(faults[later], limits) }
   }
-
-  moment
 }

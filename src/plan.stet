@@ -1,7 +1,7 @@
 // Packs faults into possessions, the most urgent first.
-import ./fault { Fault }
+import ./fault { Fault, are_by_urgency, most_urgent_first }
 import ./job { Job }
-import ./shift { Shift }
+import ./shift { Shift, cannot_make_room }
 
 // Repacking is a search, so it has a budget: the times that it may try a fault against a shift.
 // That's a second or two of work, and only a line of many hundreds of kilometres spends it all.
@@ -30,11 +30,74 @@ spec fn is_shut_out(shifts: [Shift], fault: Fault) -> Bool {
   every shift in shifts { not shift.has_room_for(fault) }
 }
 
+// Whether there'd be no room for it even if the less urgent faults were taken out.
+spec fn is_outranked(shifts: [Shift], fault: Fault) -> Bool {
+  every shift in shifts { not shift.could_make_room_for(fault) }
+}
+
+// Whether this is a sound plan for just these faults.
+spec fn Plan.is_for(self, job: Job, faults: [Fault]) -> Bool {
+  are_for(@shifts, job)
+    and every fault: Fault {
+      times_booked(@shifts, fault) + @unmet.count_of(fault) == faults.count_of(fault)
+    }
+    and every fault in @unmet { is_shut_out(@shifts, fault) and is_outranked(@shifts, fault) }
+}
+
+proof fn booked_is_counted(shifts: [Shift], at: Int, fault: Fault) {
+  require 0 <= at < shifts.size
+  claim shifts[at].faults.count_of(fault) <= times_booked(shifts, fault)
+}
+
+// Books the next of the faults in one of the shifts.
+fn Plan.book(edit self, job: Job, by_urgency: [Fault], next: Size, at: Size) {
+  proved require next < by_urgency.size and @is_for(job, by_urgency[..next])
+  proved require at < @shifts.size and @shifts[at].has_room_for(by_urgency[next])
+  claim @is_for(job, by_urgency[..next + 1])
+
+  @shifts[at].add(by_urgency[next])
+}
+
+// Lists the next of the faults as unmet.
+fn Plan.leave_out(edit self, job: Job, by_urgency: [Fault], next: Size) {
+  proved require next < by_urgency.size and @is_for(job, by_urgency[..next])
+  proved require are_by_urgency(by_urgency, job.limits) and is_shut_out(@shifts, by_urgency[next])
+  claim @is_for(job, by_urgency[..next + 1])
+
+  // All that's booked so far is at least as urgent.
+  fault = by_urgency[next]
+  prove every at, shift in @shifts { not shift.could_make_room_for(fault) } by {
+    prove every other in shift.faults { not other.is_less_urgent(fault, job.limits) } by {
+      booked_is_counted(@shifts, at, other)
+      count_of_identical(shift.faults, other)
+      count_of_identical(by_urgency[..next], other)
+    }
+
+    cannot_make_room(shift, fault)
+  }
+
+  @unmet.push(fault)
+}
+
 fn idle_shifts(job: Job) -> List<Shift> {
   claim are_for(result, job)
   claim every fault: Fault { times_booked(result, fault) == 0 }
 
   job.possessions.map(possession => Shift.new(possession, job.tamper, job.limits))
+}
+
+// How much further the tamper has to go out to take in this fault.
+spec fn detour(shift: Shift, fault: Fault) -> Int {
+  max(shift.trip.low - fault.start, 0) + max(fault.end - shift.trip.high, 0)
+}
+
+spec fn is_cheapest(shifts: [Shift], chosen: Int, fault: Fault) -> Bool {
+  0 <= chosen < shifts.size and every at, shift in shifts {
+    least = detour(shifts[chosen], fault)
+    not shift.has_room_for(fault)
+      or least < detour(shift, fault)
+      or least == detour(shift, fault) and at <= chosen
+  }
 }
 
 // Finds the shift to which the fault adds the least time, so that neighbours share their travel.
@@ -45,8 +108,16 @@ fn cheapest_shift(shifts: [Shift], fault: Fault) -> Size? {
     none => is_shut_out(shifts, fault)
   }
 
+  claim if result is some(at) { is_cheapest(shifts, at, fault) }
+
   var best: Size? = none, least = 0
   for at, shift in shifts {
+    invariant match best {
+      some(chosen) =>
+        is_cheapest(shifts[..at], chosen, fault) and least == detour(shifts[chosen], fault)
+      none => is_shut_out(shifts[..at], fault)
+    }
+
     if not shift.can_take(fault) { continue }
     cost = shift.trip.including(fault).span() - shift.trip.span()
     if best is none or cost <= least {
@@ -115,6 +186,9 @@ fn repack(job: Job, faults: [Fault]) -> List<Shift>? {
 // with. The repacking may have opened up room for a fault that was left out earlier. If so, that
 // one takes it, and this stops there, since the less urgent ones have to be packed around it.
 fn rebook(job: Job, by_urgency: [Fault], repacked: [Shift]) -> (Plan, Size) {
+  proved require are_by_urgency(by_urgency, job.limits)
+  claim result.1 <= by_urgency.size and result.0.is_for(job, by_urgency[..result.1])
+
   var places = Map<Int, Size>()
   for at, shift in repacked {
     for fault in shift.faults { places[fault.number] = at }
@@ -122,13 +196,15 @@ fn rebook(job: Job, by_urgency: [Fault], repacked: [Shift]) -> (Plan, Size) {
 
   var plan = Plan { shifts: idle_shifts(job), unmet: [] }
   for done, fault in by_urgency {
+    invariant plan.is_for(job, by_urgency[..done])
+
     if places.get(fault.number) is some(at) and plan.shifts[at].can_take(fault) {
-      plan.shifts[at].add(fault)
+      plan.book(job, by_urgency, done, at)
     } else if cheapest_shift(plan.shifts, fault) is some(at) {
-      plan.shifts[at].add(fault)
+      plan.book(job, by_urgency, done, at)
       return (plan, done + 1)
     } else {
-      plan.unmet.push(fault)
+      plan.leave_out(job, by_urgency, done)
     }
   }
 
@@ -146,30 +222,36 @@ pub fn make(job: Job, faults: [Fault]) -> Plan {
   // No fault is left out while a possession that ends in time has room for it.
   claim every fault in result.unmet { is_shut_out(result.shifts, fault) }
 
+  // Nor is one left out so that less urgent ones can have the room.
+  claim every fault in result.unmet { is_outranked(result.shifts, fault) }
+
   idle = idle_shifts(job)
-  by_urgency = faults.sorted_by(fault => fault.deadline(job.limits))
+  by_urgency = most_urgent_first(faults, job.limits)
   var plan = Plan { shifts: idle, unmet: [] }, done = 0, budget = repacking_budget
   while done < by_urgency.size {
+    invariant 0 <= done <= by_urgency.size and plan.is_for(job, by_urgency[..done])
+
     fault = by_urgency[done]
-    done += 1
     if cheapest_shift(plan.shifts, fault) is some(at) {
-      plan.shifts[at].add(fault)
+      plan.book(job, by_urgency, done, at)
+      done += 1
       continue
     }
 
     // The faults that are booked may be moved to make room, but never dropped for this one.
-    cost = 2 * tries_in_each_direction * (done - plan.unmet.size) * idle.size
+    cost = 2 * tries_in_each_direction * (done + 1 - plan.unmet.size) * idle.size
     if cost <= budget and idle.any(shift => shift.can_take(fault)) {
       budget -= cost
       booked = plan.shifts.flat_map(shift => copy shift.faults)
       if repack(job, booked + [fault]) is some(repacked) {
         budget -= plan.unmet.size * idle.size  // Rebooking tries each of those again.
-        (plan, done) = rebook(job, by_urgency[..done], repacked)
+        (plan, done) = rebook(job, by_urgency[..done + 1], repacked)
         continue
       }
     }
 
-    plan.unmet.push(fault)
+    plan.leave_out(job, by_urgency, done)
+    done += 1
   }
 
   plan

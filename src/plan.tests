@@ -26,6 +26,7 @@ test "the more urgent fault gets the only room" {
 test "of two faults that are as urgent, the first on the line gets the room" {
   faults = [fault_at(0, 400, 20.0), fault_at(500, 400, 20.0)]
   expect outline(job_with([weekend(0, 1h)]), faults) == ([[0]], [500])
+  expect outline(job_with([weekend(0, 1h)]), faults.reversed()) == ([[0]], [500])
 }
 
 test "a fault isn't put in a weekend that comes too late, however empty" {

@@ -1,7 +1,9 @@
 // A shift is what the tamper does in one possession. It runs from the depot to its lowest fault,
 // works up the line to its highest, and runs back to the depot.
+part proofs/room
+
 import ./fault { Chainage, Fault }
-import ./geometry { Geometry }
+import ./geometry { Limits }
 import ./job { Possession, Tamper }
 
 // Whether tamping `work` metres, on a round trip between two chainages, takes at most `seconds`.
@@ -11,6 +13,25 @@ pub spec fn is_time_enough(tamper: Tamper, work: Int, low: Int, high: Int, secon
   travel = 2 * (high - low) - work
   3600 * (work * tamper.travel_speed + travel * tamper.working_speed)
     <= seconds * tamper.working_speed * tamper.travel_speed
+}
+
+pub spec fn total_length(faults: [Fault]) -> Int { faults.sum(fault => fault.end - fault.start) }
+
+// The ends of the stretch that takes in the depot and these faults.
+pub spec fn lowest(depot: Int, faults: [Fault]) -> Int {
+  claim result <= depot and every fault in faults { result <= fault.start }
+  claim result == depot or any fault in faults { result == fault.start }
+
+  last = faults.last() else return depot
+  min(lowest(depot, faults[..faults.size - 1]), last.start)
+}
+
+pub spec fn highest(depot: Int, faults: [Fault]) -> Int {
+  claim result >= depot and every fault in faults { result >= fault.end }
+  claim result == depot or any fault in faults { result == fault.end }
+
+  last = faults.last() else return depot
+  max(highest(depot, faults[..faults.size - 1]), last.end)
 }
 
 // The metres to tamp, and the ends of the stretch that the tamper covers, which includes its depot.
@@ -38,7 +59,7 @@ pub fn Trip.seconds(self, tamper: Tamper) -> Int {
 pub type Shift {
   pub readonly possession: Possession,
   pub readonly tamper: Tamper,
-  pub readonly limits: Geometry,
+  pub readonly limits: Limits,
   pub readonly faults: List<Fault>,
   pub readonly trip: Trip,
 }
@@ -61,7 +82,7 @@ pub type Shift {
   claim @trip.low == @tamper.depot or any fault in @faults { fault.start == @trip.low }
   claim @trip.high == @tamper.depot or any fault in @faults { fault.end == @trip.high }
 
-pub fn Shift.new(possession: Possession, tamper: Tamper, limits: Geometry) -> Shift {
+pub fn Shift.new(possession: Possession, tamper: Tamper, limits: Limits) -> Shift {
   Shift { possession, tamper, limits, faults: [], trip: Trip.idle(tamper) }
 }
 
@@ -82,6 +103,16 @@ pub spec fn Shift.has_room_for(self, fault: Fault) -> Bool {
     and is_time_enough(@tamper, work, low, high, (@possession.closes - @possession.opens).seconds())
 }
 
+// Whether it would have room if the faults that are less urgent than this one were taken out.
+pub spec fn Shift.could_make_room_for(self, fault: Fault) -> Bool {
+  kept = @faults.filter(other => not other.is_less_urgent(fault, @limits))
+  work = total_length(kept) + fault.end - fault.start
+  low = min(lowest(@tamper.depot, kept), fault.start)
+  high = max(highest(@tamper.depot, kept), fault.end)
+  fault.is_within(@limits, @possession.closes)
+    and is_time_enough(@tamper, work, low, high, (@possession.closes - @possession.opens).seconds())
+}
+
 pub fn Shift.can_take(self, fault: Fault) -> Bool {
   claim result == @has_room_for(fault)
 
@@ -94,6 +125,12 @@ pub fn Shift.add(edit self, fault: Fault) {
   // Adding one fault never makes room for another.
   claim every other: Fault {
     if @has_room_for(other) { (old self).has_room_for(other) }
+  }
+
+  claim every other: Fault {
+    if @could_make_room_for(other) { (old self).could_make_room_for(other) }
+  } by {
+    adding_makes_no_room(old self, self, fault, other)
   }
 
   @trip = @trip.including(fault)

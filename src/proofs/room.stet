@@ -1,0 +1,58 @@
+// Lemmas about the room that a shift could make by giving up its less urgent faults.
+part of shift
+
+// A shift with no less urgent faults has nothing to give up.
+pub proof fn cannot_make_room(shift: Shift, fault: Fault) {
+  require every other in shift.faults { not other.is_less_urgent(fault, shift.limits) }
+  claim shift.could_make_room_for(fault) == shift.has_room_for(fault)
+
+  prove identical(
+    shift.faults.filter(other => not other.is_less_urgent(fault, shift.limits)),
+    shift.faults,
+  )
+  prove lowest(shift.tamper.depot, shift.faults) == shift.trip.low
+  prove highest(shift.tamper.depot, shift.faults) == shift.trip.high
+}
+
+proof fn more_takes_longer(
+  tamper: Tamper,
+  work: Int,
+  low: Int,
+  high: Int,
+  more: Int,
+  lower: Int,
+  higher: Int,
+  seconds: Int,
+) {
+  require work <= more, lower <= low, high <= higher
+  claim if is_time_enough(tamper, more, lower, higher, seconds) {
+    is_time_enough(tamper, work, low, high, seconds)
+  }
+}
+
+proof fn adding_makes_no_room(before: Shift, after: Shift, added: Fault, fault: Fault) {
+  require identical(after.faults, before.faults + [added]), identical(after.limits, before.limits)
+  require after.tamper == before.tamper, after.possession == before.possession
+  claim if after.could_make_room_for(fault) { before.could_make_room_for(fault) }
+
+  depot = before.tamper.depot
+  kept = before.faults.filter(other => not other.is_less_urgent(fault, before.limits))
+  more = after.faults.filter(other => not other.is_less_urgent(fault, after.limits))
+  prove identical(
+    more,
+    if added.is_less_urgent(fault, before.limits) { kept } else { kept + [added] },
+  )
+  prove total_length(kept) <= total_length(more)
+  prove lowest(depot, more) <= lowest(depot, kept)
+  prove highest(depot, more) >= highest(depot, kept)
+  more_takes_longer(
+    before.tamper,
+    total_length(kept) + fault.end - fault.start,
+    min(lowest(depot, kept), fault.start),
+    max(highest(depot, kept), fault.end),
+    total_length(more) + fault.end - fault.start,
+    min(lowest(depot, more), fault.start),
+    max(highest(depot, more), fault.end),
+    (before.possession.closes - before.possession.opens).seconds(),
+  )
+}
