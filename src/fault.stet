@@ -1,4 +1,6 @@
 // A fault is a stretch of track whose geometry gets steadily worse until it's tamped.
+part proofs/apart
+
 import ./geometry { Geometry, Limits, Measure }
 
 // 10,000 km is longer than any railway line.
@@ -113,5 +115,21 @@ pub fn most_urgent_first(faults: [Fault], limits: Limits) -> List<Fault> {
 pub spec fn are_by_urgency(faults: [Fault], limits: Limits) -> Bool {
   every later in 0..faults.size {
     every at in 0..later { not faults[at].is_less_urgent(faults[later], limits) }
+  }
+}
+
+// Whether each fault ends before the next begins, or where it begins.
+pub spec fn are_along_the_line(faults: [Fault]) -> Bool {
+  every later in 0..faults.size {
+    every at in 0..later { faults[at].end <= faults[later].start }
+  }
+}
+
+// Whether no two of the faults overlap, whatever order they're in.
+pub spec fn are_apart(faults: [Fault]) -> Bool {
+  every later in 0..faults.size {
+    every at in 0..later {
+      faults[at].end <= faults[later].start or faults[later].end <= faults[at].start
+    }
   }
 }

@@ -1,5 +1,5 @@
 // Packs faults into possessions, the most urgent first.
-import ./fault { Fault, are_by_urgency, most_urgent_first }
+import ./fault { Fault, are_apart, are_by_urgency, chosen_are_apart, most_urgent_first }
 import ./job { Job }
 import ./shift { Shift, cannot_make_room }
 
@@ -47,6 +47,25 @@ spec fn Plan.is_for(self, job: Job, faults: [Fault]) -> Bool {
 proof fn booked_is_counted(shifts: [Shift], at: Int, fault: Fault) {
   require 0 <= at < shifts.size
   claim shifts[at].faults.count_of(fault) <= times_booked(shifts, fault)
+}
+
+proof fn shifts_are_apart(shifts: [Shift], faults: [Fault]) {
+  require every fault: Fault { times_booked(shifts, fault) <= faults.count_of(fault) }
+  claim if are_apart(faults) {
+    every shift in shifts { are_apart(shift.faults) }
+  }
+
+  if are_apart(faults) {
+    prove every at, shift in shifts { are_apart(shift.faults) } by {
+      prove every fault in shift.faults {
+        shift.faults.count_of(fault) <= faults.count_of(fault)
+      } by {
+        booked_is_counted(shifts, at, fault)
+      }
+
+      chosen_are_apart(shift.faults, faults)
+    }
+  }
 }
 
 // Books the next of the faults in one of the shifts.
@@ -225,6 +244,10 @@ pub fn make(job: Job, faults: [Fault]) -> Plan {
   // Nor is one left out so that less urgent ones can have the room.
   claim every fault in result.unmet { is_outranked(result.shifts, fault) }
 
+  claim if are_apart(faults) {
+    every shift in result.shifts { are_apart(shift.faults) }
+  }
+
   idle = idle_shifts(job)
   by_urgency = most_urgent_first(faults, job.limits)
   var plan = Plan { shifts: idle, unmet: [] }, done = 0, budget = repacking_budget
@@ -254,5 +277,6 @@ pub fn make(job: Job, faults: [Fault]) -> Plan {
     done += 1
   }
 
+  proof shifts_are_apart(plan.shifts, faults)
   plan
 }

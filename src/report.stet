@@ -1,7 +1,7 @@
 // The plan as text: a table for each possession, and one of the faults that can't be met.
 import printf
 import unicode { Align }
-import ./fault { Fault }
+import ./fault { Fault, are_apart }
 import ./job { Job }
 import ./need { Need }
 import ./plan { Plan }
@@ -23,6 +23,8 @@ fn fault_cells(job: Job, fault: Fault) -> List<Text> {
 }
 
 fn shift_section(job: Job, shift: Shift) -> Text {
+  proved require are_apart(shift.faults)
+
   possession = shift.possession
   heading = "{wording.day_and_time(possession.opens)} to {wording.day_and_time(possession.closes)}"
   if shift.faults.is_empty() { return "{heading}: not used\n" }
@@ -52,6 +54,8 @@ fn unmet_section(job: Job, unmet: [Fault]) -> Text {
 }
 
 pub fn write(job: Job, plan: Plan) -> Text {
+  proved require every shift in plan.shifts { are_apart(shift.faults) }
+
   var text = "{printf.replace_control_chars(job.name)}\n{wording.summary(job, plan)}\n"
   for shift in plan.shifts { text.add("\n{shift_section(job, shift)}") }
   if not plan.unmet.is_empty() { text.add("\n{unmet_section(job, plan.unmet)}") }

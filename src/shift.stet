@@ -1,8 +1,8 @@
 // A shift is what the tamper does in one possession. It runs from the depot to its lowest fault,
 // works up the line to its highest, and runs back to the depot.
-part proofs/room
+part proofs/room, proofs/route
 
-import ./fault { Chainage, Fault }
+import ./fault { Chainage, Fault, are_along_the_line, are_apart, chosen_are_apart }
 import ./geometry { Limits }
 import ./job { Possession, Tamper }
 
@@ -137,5 +137,37 @@ pub fn Shift.add(edit self, fault: Fault) {
   @faults.push(fault)
 }
 
+// Where the tamper is once it has tamped these faults in order.
+spec fn position_after(depot: Int, route: [Fault]) -> Int { route.last()?.end else depot }
+
+// The metres that it travels to reach each fault from the one before, or from the depot.
+spec fn outward_travel(depot: Int, route: [Fault]) -> Int {
+  last = route.last() else return 0
+  earlier = route[..route.size - 1]
+  outward_travel(depot, earlier) + (last.start - position_after(depot, earlier)).abs()
+}
+
+// The same, with the run home.
+pub spec fn route_travel(depot: Int, route: [Fault]) -> Int {
+  outward_travel(depot, route) + (depot - position_after(depot, route)).abs()
+}
+
 // Returns the faults in the order that they're tamped.
-pub fn Shift.route(self) -> List<Fault> { @faults.sorted_by(fault => fault.start) }
+pub fn Shift.route(self) -> List<Fault> {
+  proved require are_apart(@faults)
+  claim is_permutation(result, @faults) and are_along_the_line(result)
+
+  // Followed leg by leg, the route is as long as the trip says, and fits in the possession's hours.
+  spec work = total_length(result)
+  spec travel = route_travel(@tamper.depot, result)
+  claim work == @trip.work and travel == @trip.travel()
+  claim 3600 * (work * @tamper.travel_speed + travel * @tamper.working_speed)
+    <= (@possession.closes - @possession.opens).seconds() * @tamper.working_speed
+      * @tamper.travel_speed
+
+  route = @faults.sorted_by(fault => fault.start)
+  proof chosen_are_apart(route, @faults)
+  prove are_along_the_line(route)
+  proof route_is_round_trip(self, route)
+  route
+}

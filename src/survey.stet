@@ -1,6 +1,6 @@
 // Stands in for a track recording run: it makes up a line's faults from noise.
 import extra/perlin
-import ./fault { Chainage, Fault, SurveyTime }
+import ./fault { Chainage, Fault, SurveyTime, are_along_the_line }
 import ./geometry { Geometry }
 
 // Track that's rougher than this is a fault, unless the stretch is too short to be worth tamping.
@@ -65,12 +65,14 @@ pub fn find_faults(length: Chainage, seed: u64, surveyed: SurveyTime) -> List<Fa
   claim every at, fault in result { fault.number == at + 1 and fault.end <= length }
   claim every fault in result { fault.end - fault.start >= 20 and fault.surveyed == surveyed }
   claim every at in 1..result.size { result[at - 1].end < result[at].start }
+  claim are_along_the_line(result)
 
   track = Track { seed }
   var faults = List<Fault>(), start = 0
   for metre in 0..=length {
     invariant every fault in faults { fault.end < start }
     invariant every at in 1..faults.size { faults[at - 1].end < faults[at].start }
+    invariant are_along_the_line(faults)
 
     if metre < length and track.roughness(metre) > fault_roughness { continue }
     if metre - start >= shortest_fault {
