@@ -5,7 +5,9 @@
   one depot when a possession opens, and has to be back there when it closes.
 - **Which weekend would a fault "need"?** Here it's the last one on which a possession for that fault
   alone, opening at 00:00 on the Saturday, would close before the limit. It may be a weekend that
-  wasn't offered, one that's full, or one that's already past.
+  wasn't offered, one that's full, or one that's already past. If that possession would take more
+  than the 72 hours that a job file allows, no weekend would do, and the fault is listed as needing
+  "more than a weekend".
 - **Which faults give way when there isn't room for all?** Here the most urgent get the room first.
 
 ## Rules that must always hold
@@ -14,7 +16,9 @@
 3. Each fault appears once, either in the plan or in the list of those that can't be met.
 4. No fault is listed as unmet while a possession that ends in time still has room for it, or would
    have if its less urgent faults were taken out.
-5. The weekend that's named for an unmet fault is early enough, and no later one is.
+5. The weekend that's named for an unmet fault is early enough, and no later one is. Unless it's marked
+   "(past)" or "(after 2999)", a job file takes it and its hours, in place of any possession that it
+   overlaps.
 6. Faults lie on the line, at whole metres of chainage, and never overlap.
 7. The same job always gives the same faults, plan and picture.
 

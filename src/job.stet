@@ -9,10 +9,10 @@ import ./geometry { Geometry, Limits, Measure, largest_limit }
 pub type MetresPerHour = Int where 1 <= it <= 1_000_000
 type Kilometres = Decimal(3)
 type KilometresPerHour = Kilometres where 1 <= it <= 1_000
-type Day = Date where 1900 <= it.year <= 2999, "must be in the years 1900 to 2999"
+pub type Day = Date where 1900 <= it.year <= 2999, "must be in the years 1900 to 2999"
 
-type Hundredths = Decimal(2)
-type Hours = Hundredths where 0 < it <= 72
+pub type Hundredths = Decimal(2)
+pub type Hours = Hundredths where 0 < it <= 72
 pub const hundredth_of_an_hour = 36s
 
 pub data Tamper { working_speed: MetresPerHour, travel_speed: MetresPerHour, depot: Chainage }

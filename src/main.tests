@@ -1,5 +1,7 @@
 // These tests run the real main on a simulated machine.
+import time
 import server/scenarios { CommandResult, read_file, run_command }
+import ./fault { Fault }
 
 const example: Str = embed "../examples/ashby.json"
 
@@ -57,6 +59,62 @@ test "the picture never replaces the job, and one that can't be saved gives 3" w
     expect read_file("job.json") == example
     expect run_command("job.json --svg missing/a.svg").exit_code == 3
   })
+}
+
+// A job on the example's line, with the depot at one end. `weekends` is what goes in that list.
+fn slow_job(surveyed: Str, travel_speed: Str, weekends: Str) -> Text {
+  """
+    \{
+      "length_m": 40000, "seed": 2, "surveyed": "{surveyed}",
+      "tamper": \{"working_m_per_hour": 250, "travel_km_per_hour": {travel_speed}},
+      "limits_mm": \{"top": 20, "alignment": 16, "cant": 14, "twist": 12},
+      "weekends": [{weekends}]
+    }
+    """
+}
+
+test "a fault that takes over 72 hours isn't said to need some weekend" with scenarios {
+  with_job(slow_job("2027-01-04", "1", ""), () => {
+    row = run_command("job.json").stdout.lines().first_where(line => line.contains("F55 "))
+      else panic("every fault is listed")
+    expect row.contains("more than a weekend") and row.contains(" 78.36 ")
+  })
+}
+
+type Granted = met | unmet | refused
+
+// Writes a weekend into a job file, and plans the fault alone.
+fn grant(surveyed: Str, travel_speed: Str, fault: Fault, date: Str, hours: Str) -> Granted {
+  weekend = "\{\"date\": \"{date}\", \"hours\": {hours}}"
+  granted = job.parse(slow_job(surveyed, travel_speed, weekend)) catch _ { return :refused }
+  if plan.make(granted, [fault]).unmet.is_empty() { :met } else { :unmet }
+}
+
+test "a job file takes each printed need, unless it's marked, and then the fault is met" {
+  (surveyed, speed) = (each("1900-01-01", "2027-01-10", "2999-09-01"), each("1", "30"))
+  given = job.parse(slow_job(surveyed, speed, ""))
+  faults = survey.find_faults(given.length, given.seed, given.surveyed)
+  rows = report.write(given, plan.make(given, faults)).lines().map(line => copy line)
+  for fault in faults {
+    row = rows.first_where(line => line.contains("F{fault.number} ")) else panic("it's listed")
+    cells = row.split_text("  ").map(cell => copy cell.trim()).filter(cell => not cell.is_empty())
+    [_, _, _, _, _, weekend, hours, _] = cells else panic("a row has eight cells")
+    date = weekend.words().get(1) else panic("a weekend has several words")
+    if weekend == "more than a weekend" {
+      expect hours.to_float() is some(number) and number > 72.0
+    } else if weekend == "Sat {date}" {
+      saturday = time.Date.parse(date) else panic("that's a date")
+      next = "{time.date(saturday.start_of_day() + 168h)}"
+      less = ((hours.to_float() else panic("that's a number")) - 0.01).to_fixed(2)
+      expect grant(surveyed, speed, fault, date, hours) == :met
+      expect grant(surveyed, speed, fault, date, less) == :unmet
+      expect grant(surveyed, speed, fault, next, hours)
+        == if next < "3000" { :unmet } else { :refused }
+    } else {
+      expect weekend == "Sat {date} {if date < surveyed { "(past)" } else { "(after 2999)" }}"
+      expect grant(surveyed, speed, fault, date, hours) == :refused
+    }
+  }
 }
 
 // Changes one byte of the example, or truncates it there.

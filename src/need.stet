@@ -1,6 +1,7 @@
 // What it would take to treat a fault that the plan can't meet.
+import time { Date }
 import ./fault { Fault }
-import ./job { Job, hundredth_of_an_hour }
+import ./job { Day, Hours, Hundredths, Job, hundredth_of_an_hour }
 import ./shift { Shift, Trip }
 
 const week_seconds = 7 * 86_400
@@ -12,11 +13,24 @@ pub table Reason | text: Str {
   full           | "those in time are full"
 }
 
+// The last weekend that would do, by its Saturday. A job file can ask only for one that's `open`.
+pub type Weekend =
+  | open(Date)
+  | past(Date)        // It came before the survey.
+  | far_off(Date)     // It's after the last year that a job file can name.
+  | none_long_enough  // The fault takes longer than any possession may.
+
 pub data Need {
-  saturday: Moment,  // 00:00 on the last weekend that would do
-  length: Duration,  // of a possession for this fault alone
-  is_past: Bool,     // whether that Saturday came before the survey
+  weekend: Weekend,
+  hours: Hundredths,  // of a possession for this fault alone
   reason: Reason,
+}
+
+pub fn Weekend.saturday(self) -> Date? {
+  match self {
+    :open(date) | :past(date) | :far_off(date) => date
+    :none_long_enough => none
+  }
 }
 
 // Returns the last Saturday at 00:00 from which `length` ends before `deadline`, all in seconds.
@@ -39,15 +53,28 @@ fn reason_for(job: Job, fault: Fault) -> Reason {
   reason
 }
 
-pub fn Need.of(job: Job, fault: Fault) -> Need {
-  // The length is rounded up to what a job file can say, so that the planner can ask for just that.
+// It's rounded up to what a job file can say, so that the planner can ask for just that.
+fn hours_for(job: Job, fault: Fault) -> Hundredths {
   alone = Trip.idle(job.tamper).including(fault)
-  seconds = alone.seconds(job.tamper).round_up(hundredth_of_an_hour.seconds())
-  saturday = Moment.from_seconds(last_saturday(fault.deadline(job.limits).seconds(), seconds))
-  Need {
-    saturday,
-    length: Duration.from_seconds(seconds),
-    is_past: saturday < job.surveyed,
-    reason: reason_for(job, fault),
+  Hundredths.units(alone.seconds(job.tamper).ceil_div(hundredth_of_an_hour.seconds()))
+}
+
+fn weekend_for(job: Job, fault: Fault, hours: Hundredths) -> Weekend {
+  if Hours.of(hours) is none { return :none_long_enough }
+
+  length = hundredth_of_an_hour * hours.units
+  opens = Moment.from_seconds(last_saturday(fault.deadline(job.limits).seconds(), length.seconds()))
+  date = time.date(opens)
+  if opens < job.surveyed {
+    :past(date)
+  } else if Day.of(date) is none {
+    :far_off(date)
+  } else {
+    :open(date)
   }
+}
+
+pub fn Need.of(job: Job, fault: Fault) -> Need {
+  hours = hours_for(job, fault)
+  Need { weekend: weekend_for(job, fault, hours), hours, reason: reason_for(job, fault) }
 }

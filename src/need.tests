@@ -1,14 +1,17 @@
-import time
-import ./job { Possession }
+import ./job { Possession, Tamper }
 import ./plan
 import ./samples { fault_at, job_with, survey_day, weekend }
 import ./survey
 
-fn saturday_for(fault: Fault) -> Text { "{time.date(Need.of(job_with([]), fault).saturday)}" }
+fn saturday_for(fault: Fault) -> Text {
+  "{Need.of(job_with([]), fault).weekend.saturday() else panic("it has one")}"
+}
+
+fn date(text: Str) -> Date { Date.parse(text) else panic("that's a date") }
 
 test "a fault needs the last weekend before its limit, for as long as its own trip" {
   expect Need.of(job_with([]), fault_at(4_750, 500, 16.0))
-    == Need { saturday: weekend(1, 2h).opens, length: 2h, is_past: false, reason: :none_in_time }
+    == Need { weekend: :open(date("2027-01-16")), hours: 2, reason: :none_in_time }
 }
 
 test "a limit that's reached on a Saturday leaves that weekend only if the trip ends before it" {
@@ -20,7 +23,26 @@ test "a limit that's reached on a Saturday leaves that weekend only if the trip 
 test "a fault that can't wait for the first weekend needed one that's past" {
   expect saturday_for(fault_at(0, 50, 3.0)) == "2027-01-02"
   expect saturday_for(fault_at(0, 50, -3.0)) == "2026-12-26"
-  expect Need.of(job_with([]), fault_at(0, 50, each(3.0, -3.0))).is_past
+  expect Need.of(job_with([]), fault_at(0, 50, each(3.0, -3.0))).weekend is :past(_)
+}
+
+test "no weekend is named for a fault that takes longer than any possession may" {
+  // At 1 km/h throughout, there and back is 72 hours for the first, and 7.2 s more for the second.
+  tamper = Tamper { working_speed: 1_000, travel_speed: 1_000, depot: 0 }
+  job = Job { ..job_with([]), length: 40_000, tamper }
+  expect Need.of(job, fault_at(35_900, 100, 30.0))
+    == Need { weekend: :open(date("2027-01-30")), hours: 72, reason: :none_in_time }
+  expect Need.of(job, fault_at(35_901, 100, 30.0))
+    == Need { weekend: :none_long_enough, hours: 72.01, reason: :none_in_time }
+}
+
+test "a weekend after the last that a job file can name is marked" {
+  surveyed = date("2999-12-23").start_of_day()
+  job = Job { ..job_with([]), surveyed }
+  expect Need.of(job, Fault { ..fault_at(0, 50, 12.0), surveyed }).weekend
+    == :open(date("2999-12-28"))
+  expect Need.of(job, Fault { ..fault_at(0, 50, 13.0), surveyed }).weekend
+    == :far_off(date("3000-01-04"))
 }
 
 test "the reason says what's wrong with the possessions on offer" {
@@ -37,9 +59,11 @@ fn is_met_by(fault: Fault, opens: Moment, length: Duration) -> Bool {
 test "granting the need meets the fault, and a week later or a shorter time doesn't" (seed: u64) {
   for fault in survey.find_faults(5_000, seed, survey_day) {
     need = Need.of(job_with([]), fault)
-    expect time.date(need.saturday).weekday() == 6
-    expect is_met_by(fault, need.saturday, need.length)
-    expect not is_met_by(fault, need.saturday + 168h, need.length)
-    expect not is_met_by(fault, need.saturday, need.length - 36s)
+    saturday = need.weekend.saturday() else panic("this line is short")
+    (opens, length) = (saturday.start_of_day(), 36s * need.hours.units)
+    expect saturday.weekday() == 6
+    expect is_met_by(fault, opens, length)
+    expect not is_met_by(fault, opens + 168h, length)
+    expect not is_met_by(fault, opens, length - 36s)
   }
 }

@@ -170,7 +170,7 @@ fn Picture.fault(self, entry: Entry, label_x: F64) -> Html {
     need = Need.of(@job, fault)
     outcome = "Can't be met: needs {wording.needed_weekend(need)}."
     parts.push(line("dashed", x, track_y, x, deadline_y))
-    parts.push(ring(x, @layout.y(need.saturday)))
+    if need.weekend.saturday() is some(date) { parts.push(ring(x, @layout.y(date.start_of_day()))) }
     parts.push(cross(x, deadline_y))
   }
 
@@ -208,16 +208,13 @@ fn unmet_list(job: Job, unmet: [Fault], top: F64) -> Html {
   for at, fault in unmet {
     y = top + row_height * F64(at)
     need = Need.of(job, fault)
+    weekend = wording.needed_weekend(need)
+    when = if need.weekend is :none_long_enough { ", {weekend}" } else { " on {weekend}" }
     parts.extend([
       label("tinted", left + 10.0, y, "F{fault.number}"),
       label("", left + 60.0, y, "{fault.start} to {fault.end} m"),
       label("", left + 210.0, y, limit_reached(job, fault)),
-      label(
-        "tinted",
-        left + 500.0,
-        y,
-        "needs {wording.hours(need.length)} h on {wording.needed_weekend(need)}",
-      ),
+      label("tinted", left + 500.0, y, "needs {need.hours} h{when}"),
       label("quiet", left + 745.0, y, need.reason.text),
     ])
   }

@@ -40,6 +40,15 @@ test "unmet faults are listed under the chart, if there are any" {
   expect not drawn(one_weekend, [fault_at(4_750, 500, 20.0)]).contains(">needs ")
 }
 
+test "a fault that takes more than a weekend has no ring, and is listed with none" {
+  var job = job_with([])
+  job.tamper.working_speed = 1
+  svg = drawn(job, [fault_at(0, 100, 30.0)])
+  expect group_for(svg, 0).contains("needs more than a weekend.")
+  expect not group_for(svg, 0).contains("<circle")
+  expect svg.contains(">needs 100.01 h, more than a weekend<")
+}
+
 test "every fault is drawn once, with or without weekends" (seed: u64, has_weekend: Bool) {
   faults = survey.find_faults(5_000, seed, survey_day)
   svg = drawn(if has_weekend { one_weekend } else { job_with([]) }, faults)

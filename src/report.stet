@@ -42,11 +42,7 @@ fn unmet_section(job: Job, unmet: [Fault]) -> Text {
   var rows: List<List<Text>> = [fault_headings + need_headings]
   for fault in unmet {
     need = Need.of(job, fault)
-    need_cells: List<Text> = [
-      wording.needed_weekend(need),
-      wording.hours(need.length),
-      need.reason.text,
-    ]
+    need_cells: List<Text> = [wording.needed_weekend(need), "{need.hours}", need.reason.text]
     rows.push(fault_cells(job, fault) + need_cells)
   }
 

@@ -23,7 +23,12 @@ pub fn hours(length: Duration) -> Text {
 }
 
 pub fn needed_weekend(need: Need) -> Text {
-  if need.is_past { "{day(need.saturday)} (past)" } else { day(need.saturday) }
+  match need.weekend {
+    :open(date) => "Sat {date}"
+    :past(date) => "Sat {date} (past)"
+    :far_off(date) => "Sat {date} (after 2999)"
+    :none_long_enough => "more than a weekend"
+  }
 }
 
 pub fn summary(job: Job, plan: Plan) -> Text {
