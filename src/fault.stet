@@ -8,12 +8,18 @@ pub type Chainage = Int where 0 <= it <= 10_000_000
 
 // These ranges keep every deadline well inside what a Moment can hold. Above all, every measure
 // grows, or it would have no deadline.
-pub type SurveyTime = Moment where it.seconds().abs() <= 40_000_000_000  // about 700 to 3200
+pub type SurveyTime = Moment
+  where it.seconds().abs() <= 40_000_000_000,  // about the years 700 to 3200
+    it.micros() % 1_000_000 == 0
+
 type Millimetres = Geometry where it.is_between(0.0, 100.0)
 type DailyGrowth = Geometry where it.is_between(0.001, 10.0)
 
 const seconds_per_day = 86_400.0
-const farthest_deadline = 2_000_000 * 86_400  // in seconds from the survey
+
+// No deadline is this far from the survey, in seconds.
+const earliest_deadline = -110_000 * 86_400
+const latest_deadline = 1_100_000 * 86_400
 
 pub data Fault {
   number: Int,
@@ -71,6 +77,8 @@ pub fn Fault.critical_measure(self, limits: Geometry) -> Measure { @days_left(li
 pub fn Fault.deadline(self, limits: Limits) -> Moment {
   claim never panics
   claim terminates
+  claim earliest_deadline <= (result - @surveyed).seconds() <= latest_deadline
+  claim (result - @surveyed).micros() % 1_000_000 == 0
   claim not @is_within(limits, result) and @is_within(limits, result - 1s)
   claim every moment: Moment {
     if moment >= result { not @is_within(limits, moment) }
@@ -85,9 +93,9 @@ pub fn Fault.deadline(self, limits: Limits) -> Moment {
   }
 
   // Dividing by the growth would round, so this bisects, and the measures settle the exact second.
-  var within = -farthest_deadline, over = farthest_deadline
+  var within = earliest_deadline, over = latest_deadline
   while over - within > 1 {
-    invariant -farthest_deadline <= within < over <= farthest_deadline
+    invariant earliest_deadline <= within < over <= latest_deadline
     invariant @is_within(limits, @after(within)) and not @is_within(limits, @after(over))
 
     middle = (within + over).floor_div(2)

@@ -70,6 +70,18 @@ fn read_tamper(entry: TamperEntry, length: Chainage) -> Tamper {
 }
 
 fn read_possession(entry: WeekendEntry, surveyed: Date) -> Possession {
+  // It opens on a Saturday or a Sunday, no earlier than the survey, and is over by Monday night.
+  spec midnight = entry.date.start_of_day().micros()
+  spec start = midnight + 1_000 * (entry.opens?.ms_since_midnight() else 0)
+  spec end = start + 36_000_000 * entry.hours.units
+  claim succeeds
+    == (entry.date.weekday() >= 6
+      and entry.date >= surveyed
+      and end <= midnight + 86_400_000_000 * (9 - entry.date.weekday()))
+  claim if succeeds {
+    result.opens.micros() == start and result.closes.micros() == end
+  }
+
   date = entry.date
   if date.weekday() < 6 {
     fail Invalid { message: "{date} isn't a Saturday or a Sunday" }
@@ -85,6 +97,18 @@ fn read_possession(entry: WeekendEntry, surveyed: Date) -> Possession {
   }
 
   Possession { opens, closes }
+}
+
+// Whether a job file with this survey date takes `{"date": date, "hours": hours}` as a weekend.
+pub spec fn can_ask_for(date: Date, hours: Hundredths, surveyed: Date) -> Bool {
+  Day.of(date) is some(day)
+    and Hours.of(hours) is some(allowed)
+    and read_possession(
+      WeekendEntry { date: day, opens: none, hours: allowed },
+      surveyed,
+    ) returns possession
+    and possession.opens == date.start_of_day()
+    and possession.closes.micros() == possession.opens.micros() + 36_000_000 * hours.units
 }
 
 fn read_possessions(entries: [WeekendEntry], surveyed: Date) -> List<Possession> {

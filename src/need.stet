@@ -1,8 +1,8 @@
 // What it would take to treat a fault that the plan can't meet.
 import time { Date }
 import ./fault { Fault }
-import ./job { Day, Hours, Hundredths, Job, hundredth_of_an_hour }
-import ./shift { Shift, Trip }
+import ./job { Day, Hours, Hundredths, Job, Possession, can_ask_for, hundredth_of_an_hour }
+import ./shift { Shift, Trip, is_time_enough }
 
 const week_seconds = 7 * 86_400
 const a_saturday = 2 * 86_400  // 3 January 1970, in seconds
@@ -33,6 +33,60 @@ pub fn Weekend.saturday(self) -> Date? {
   }
 }
 
+// Whether the tamper can run to the fault, tamp it and run home in that many seconds.
+spec fn is_long_enough(job: Job, fault: Fault, seconds: Int) -> Bool {
+  tamper = job.tamper
+  travel = (fault.start - tamper.depot).abs() + (tamper.depot - fault.end).abs()
+  3600 * ((fault.end - fault.start) * tamper.travel_speed + travel * tamper.working_speed)
+    <= seconds * tamper.working_speed * tamper.travel_speed
+}
+
+// Whether the possession would meet the fault, if it had nothing else to do.
+spec fn treats_alone(job: Job, fault: Fault, possession: Possession) -> Bool {
+  fault.is_within(job.limits, possession.closes)
+    and is_long_enough(job, fault, (possession.closes - possession.opens).seconds())
+}
+
+spec fn is_reason(reason: Reason, job: Job, fault: Fault) -> Bool {
+  is_any_in_time = any possession in job.possessions {
+    fault.is_within(job.limits, possession.closes)
+  }
+
+  would_any_do = any possession in job.possessions { treats_alone(job, fault, possession) }
+  match reason {
+    :none_in_time => not is_any_in_time
+    :too_short => is_any_in_time and not would_any_do
+    :full => would_any_do
+  }
+}
+
+// Whether these are the fewest hundredths of an hour that are long enough.
+spec fn are_least_hours(hours: Hundredths, job: Job, fault: Fault) -> Bool {
+  is_long_enough(job, fault, 36 * hours.units)
+    and not is_long_enough(job, fault, 36 * (hours.units - 1))
+}
+
+// Whether a possession of these hours from 00:00 on this Saturday closes before the limit, and none
+// that opens a week or more later does.
+spec fn is_last_saturday(date: Date, hours: Hundredths, job: Job, fault: Fault) -> Bool {
+  closes = date.start_of_day() + 36s * hours.units
+  date.weekday() == 6 and fault.is_within(job.limits, closes) and every later: Moment {
+    later < closes + 168h or not fault.is_within(job.limits, later)
+  }
+}
+
+spec fn is_weekend_for(weekend: Weekend, hours: Hundredths, job: Job, fault: Fault) -> Bool {
+  match weekend {
+    :open(date) => is_last_saturday(date, hours, job, fault)
+      and can_ask_for(date, hours, time.date(job.surveyed))
+    :past(date) => is_last_saturday(date, hours, job, fault) and date.start_of_day() < job.surveyed
+    :far_off(date) => is_last_saturday(date, hours, job, fault)
+      and date.start_of_day() >= job.surveyed
+      and not (1900 <= date.year <= 2999)
+    :none_long_enough => hours > 72
+  }
+}
+
 // Returns the last Saturday at 00:00 from which `length` ends before `deadline`, all in seconds.
 fn last_saturday(deadline: Int, length: Int) -> Int {
   claim result.floor_mod(604_800) == 172_800
@@ -43,8 +97,15 @@ fn last_saturday(deadline: Int, length: Int) -> Int {
 }
 
 fn reason_for(job: Job, fault: Fault) -> Reason {
+  claim is_reason(result, job, fault)
+
   var reason = Reason.none_in_time
-  for possession in job.possessions {
+  for at, possession in job.possessions {
+    invariant reason != :full
+    invariant (reason == :too_short)
+      == any earlier in job.possessions[..at] { fault.is_within(job.limits, earlier.closes) }
+    invariant every earlier in job.possessions[..at] { not treats_alone(job, fault, earlier) }
+
     idle = Shift.new(possession, job.tamper, job.limits)
     if idle.can_take(fault) { return :full }
     if idle.ends_in_time_for(fault) { reason = :too_short }
@@ -55,16 +116,28 @@ fn reason_for(job: Job, fault: Fault) -> Reason {
 
 // It's rounded up to what a job file can say, so that the planner can ask for just that.
 fn hours_for(job: Job, fault: Fault) -> Hundredths {
+  claim result > 0 and are_least_hours(result, job, fault)
+
   alone = Trip.idle(job.tamper).including(fault)
   Hundredths.units(alone.seconds(job.tamper).ceil_div(hundredth_of_an_hour.seconds()))
 }
 
 fn weekend_for(job: Job, fault: Fault, hours: Hundredths) -> Weekend {
+  proved require hours > 0
+  claim is_weekend_for(result, hours, job, fault)
+
   if Hours.of(hours) is none { return :none_long_enough }
 
   length = hundredth_of_an_hour * hours.units
   opens = Moment.from_seconds(last_saturday(fault.deadline(job.limits).seconds(), length.seconds()))
   date = time.date(opens)
+  proof time.date_round_trip_from_day(opens.seconds().floor_div(86_400))
+  prove date.start_of_day() == opens
+  prove date.weekday() == 6
+  prove is_last_saturday(date, hours, job, fault)
+  proof time.date_round_trip_from_day(job.surveyed.seconds().floor_div(86_400))
+  proof time.epoch_day_is_monotonic(date, time.date(job.surveyed))
+  prove if opens >= job.surveyed { date >= time.date(job.surveyed) }
   if opens < job.surveyed {
     :past(date)
   } else if Day.of(date) is none {
@@ -75,6 +148,10 @@ fn weekend_for(job: Job, fault: Fault, hours: Hundredths) -> Weekend {
 }
 
 pub fn Need.of(job: Job, fault: Fault) -> Need {
+  claim are_least_hours(result.hours, job, fault)
+  claim is_weekend_for(result.weekend, result.hours, job, fault)
+  claim is_reason(result.reason, job, fault)
+
   hours = hours_for(job, fault)
   Need { weekend: weekend_for(job, fault, hours), hours, reason: reason_for(job, fault) }
 }

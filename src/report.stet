@@ -2,7 +2,7 @@
 import printf
 import unicode { Align }
 import ./fault { Fault, are_apart }
-import ./job { Job }
+import ./job { Hundredths, Job }
 import ./need { Need }
 import ./plan { Plan }
 import ./shift { Shift }
@@ -38,14 +38,20 @@ fn shift_section(job: Job, shift: Shift) -> Text {
   "{heading}: {load}, {metres}\n{unicode.format_table(rows, alignments)}"
 }
 
+fn need_cells(job: Job, fault: Fault) -> List<Text> {
+  // The weekend and the hours read back as the ones that the fault needs.
+  spec needed = Need.of(job, fault)
+  claim result.size == 3
+  claim wording.names_weekend(result[0], needed.weekend)
+  claim Hundredths.read(result[1]) == needed.hours
+
+  need = Need.of(job, fault)
+  [wording.needed_weekend(need), "{need.hours}", need.reason.text]
+}
+
 fn unmet_section(job: Job, unmet: [Fault]) -> Text {
   var rows: List<List<Text>> = [fault_headings + need_headings]
-  for fault in unmet {
-    need = Need.of(job, fault)
-    need_cells: List<Text> = [wording.needed_weekend(need), "{need.hours}", need.reason.text]
-    rows.push(fault_cells(job, fault) + need_cells)
-  }
-
+  for fault in unmet { rows.push(fault_cells(job, fault) + need_cells(job, fault)) }
   "Can't be met (the hours are for that fault alone, from 00:00 on the Saturday)\n{unicode.format_table(rows, alignments)}"
 }
 

@@ -1,7 +1,7 @@
 // How times and totals are written, in the report and the picture alike.
 import time
 import ./job { Job, hundredth_of_an_hour }
-import ./need { Need }
+import ./need { Need, Weekend }
 import ./plan { Plan }
 
 const weekdays = ["Mon", "Tue", "Wed", "Thu", "Fri", "Sat", "Sun"]
@@ -22,7 +22,20 @@ pub fn hours(length: Duration) -> Text {
   "{hundredths / 100}.{(hundredths % 100).zero_pad(2)}"
 }
 
+// Whether the text gives this weekend's Saturday, with a mark unless a job file can ask for it.
+pub spec fn names_weekend(text: [u8], weekend: Weekend) -> Bool {
+  date = weekend.saturday() else return text == "more than a weekend"
+  text.size >= 14
+    and text[..4] == "Sat "
+    and time.parsed_date(text[4..14]) == some(date)
+    and (text.size == 14) == (weekend is :open(_))
+}
+
 pub fn needed_weekend(need: Need) -> Text {
+  claim names_weekend(result, need.weekend) by {
+    if need.weekend.saturday() is some(date) { time.date_text_round_trip(date, result[4..14]) }
+  }
+
   match need.weekend {
     :open(date) => "Sat {date}"
     :past(date) => "Sat {date} (past)"
