@@ -114,7 +114,8 @@ pub spec fn can_ask_for(date: Date, hours: Hundredths, surveyed: Date) -> Bool {
 fn read_possessions(entries: [WeekendEntry], surveyed: Date) -> List<Possession> {
   // There's one tamper, so it can't be in two possessions at once.
   claim if succeeds {
-    every at in 1..result.size { result[at - 1].closes <= result[at].opens }
+    result.size == entries.size
+      and every at in 1..result.size { result[at - 1].closes <= result[at].opens }
   }
 
   var possessions = List<Possession>()
@@ -131,7 +132,7 @@ fn read_possessions(entries: [WeekendEntry], surveyed: Date) -> List<Possession>
 }
 
 // Reads a job file's JSON.
-pub fn parse(source: [u8]) -> Job {
+pub fn parse(source: [u8]) -> Job uses nothing {
   file = json.decode_strict<JobFile>(source) catch e { fail Invalid { message: "{e}" } }
   if file.length_m == 0 { fail Invalid { message: "the line has no length" } }
   for measure in Measure.all {

@@ -20,6 +20,22 @@ data Options {
 
 Options is cli.Cli { job as "JOB" }
 
+// What's printed and what's drawn is a sound plan for the job that was read, and for all of the
+// faults on its line.
+claim before report.write(given, planned) {
+  any job.parse(_) returned parsed { identical(parsed, given) }
+    and any survey.find_faults(length, _, surveyed) returned faults {
+      length == given.length and surveyed == given.surveyed and planned.is_for(given, faults)
+    }
+}
+
+claim before picture.draw(given, planned) {
+  any job.parse(_) returned parsed { identical(parsed, given) }
+    and any survey.find_faults(length, _, surveyed) returned faults {
+      length == given.length and surveyed == given.surveyed and planned.is_for(given, faults)
+    }
+}
+
 type Failure = bad_input(Text) | write_failed(Text)
 
 fn read_job(file: cli.File) -> job.Job {
@@ -40,6 +56,10 @@ fn save_picture(file: cli.File, job_file: cli.File, svg: Str) {
 }
 
 fn run(options: Options) {
+  // The same job always gives the same output.
+  claim never uses Clock
+  claim never uses Random
+
   given = read_job(options.job)
   faults = survey.find_faults(given.length, options.seed else given.seed, given.surveyed)
   planned = plan.make(given, faults)

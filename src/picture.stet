@@ -222,7 +222,7 @@ fn unmet_list(job: Job, unmet: [Fault], top: F64) -> Html {
   group(:red, "Faults that can't be met", parts)
 }
 
-pub fn draw(job: Job, plan: Plan) -> Text {
+pub fn draw(job: Job, plan: Plan) -> Text uses nothing {
   entries = entries_along_the_line(plan)
   layout = Layout.new(job, entries.size)
   picture = Picture { job, layout }

@@ -36,7 +36,7 @@ spec fn is_outranked(shifts: [Shift], fault: Fault) -> Bool {
 }
 
 // Whether this is a sound plan for just these faults.
-spec fn Plan.is_for(self, job: Job, faults: [Fault]) -> Bool {
+pub spec fn Plan.is_for(self, job: Job, faults: [Fault]) -> Bool {
   are_for(@shifts, job)
     and every fault: Fault {
       times_booked(@shifts, fault) + @unmet.count_of(fault) == faults.count_of(fault)
@@ -230,7 +230,7 @@ fn rebook(job: Job, by_urgency: [Fault], repacked: [Shift]) -> (Plan, Size) {
   (plan, by_urgency.size)
 }
 
-pub fn make(job: Job, faults: [Fault]) -> Plan {
+pub fn make(job: Job, faults: [Fault]) -> Plan uses nothing {
   claim are_for(result.shifts, job)
 
   // No fault is lost, repeated or made up.

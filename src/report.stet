@@ -55,7 +55,7 @@ fn unmet_section(job: Job, unmet: [Fault]) -> Text {
   "Can't be met (the hours are for that fault alone, from 00:00 on the Saturday)\n{unicode.format_table(rows, alignments)}"
 }
 
-pub fn write(job: Job, plan: Plan) -> Text {
+pub fn write(job: Job, plan: Plan) -> Text uses nothing {
   proved require every shift in plan.shifts { are_apart(shift.faults) }
 
   var text = "{printf.replace_control_chars(job.name)}\n{wording.summary(job, plan)}\n"

@@ -61,7 +61,7 @@ fn Track.fault(self, number: Int, start: Chainage, end: Chainage, surveyed: Surv
 
 // Returns the faults in order of chainage, numbered from 1. They depend on the seed alone, and not
 // on the limits or the weekends, so that a planner can try several plans for the same line.
-pub fn find_faults(length: Chainage, seed: u64, surveyed: SurveyTime) -> List<Fault> {
+pub fn find_faults(length: Chainage, seed: u64, surveyed: SurveyTime) -> List<Fault> uses nothing {
   claim every at, fault in result { fault.number == at + 1 and fault.end <= length }
   claim every fault in result { fault.end - fault.start >= 20 and fault.surveyed == surveyed }
   claim every at in 1..result.size { result[at - 1].end < result[at].start }
