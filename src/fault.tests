@@ -57,4 +57,8 @@ test "a fault is within its limits before its deadline, and never from then on" 
   gap = Duration.from_seconds(seconds)
   expect fault.is_within(limits, deadline - 1s - gap)
   expect not fault.is_within(limits, deadline + gap)
+
+  // The measure that's named is one that has reached its limit. Rounding can put off its second.
+  named = fault.critical_measure(limits)
+  expect fault.measures_at(deadline + 1s).get(named) >= limits.get(named)
 }

@@ -3,6 +3,7 @@
 # checks the spec's rules against what was printed and drawn, sharing no code with the program.
 import datetime
 import json
+import math
 import os
 import re
 import subprocess
@@ -35,24 +36,54 @@ def faults(section):
         yield int(number[1:]), int(start), int(end), times(row)[0], row
 
 
-numbers = []
+def metres(stretches):
+    """Follows the tamper leg by leg, and returns the metres that it tamps and travels."""
+    position, work, travel = DEPOT, 0, 0
+    for start, end in stretches:
+        travel += abs(start - position)
+        work += end - start
+        position = end
+    return work, travel + abs(position - DEPOT)
+
+
+def hundredths(work, travel):
+    return math.ceil(Fraction(100 * (work * TRAVEL + travel * WORKING), WORKING * TRAVEL))
+
+
+numbers, used, outcomes = [], [], {}
 assert len(shifts) == len(saturdays)
 for saturday, shift in zip(saturdays, shifts):
     opens, closes = times(shift)[:2]
     assert opens.date() == saturday and closes - opens == datetime.timedelta(hours=HOURS)
-    position, hours = DEPOT, 0
+    treated = []
     for number, start, end, deadline, row in faults(shift):
         assert 0 <= start < end <= LENGTH and closes <= deadline, row  # Seconds aren't printed.
-        hours += Fraction(abs(start - position), TRAVEL) + Fraction(end - start, WORKING)
-        position = end
+        treated.append((start, end, deadline))
         numbers.append(number)
-    assert hours + Fraction(abs(position - DEPOT), TRAVEL) <= HOURS, saturday
+        outcomes[number] = f"Treated by {closes:%a %Y-%m-%d %H:%M}."
+    work, travel = metres((start, end) for start, end, _ in treated)
+    assert hundredths(work, travel) <= 100 * HOURS, saturday
+    load = f"{hundredths(work, travel) / 100:.2f} of {HOURS}.00 h, {work:,} m tamped, {travel:,} m travelled"
+    assert shift.splitlines()[0].endswith(load if treated else "not used"), saturday
+    used.append((closes, treated))
 
 planned = len(numbers)
-for number, _, _, deadline, row in faults(unmet):
+for number, start, end, deadline, row in faults(unmet):
     needed = datetime.date.fromisoformat(re.findall(r"Sat (\S+)", row)[-1])
     assert needed.weekday() == 5 and 0 <= (deadline.date() - needed).days <= 9, row
+    alone = hundredths(*metres([(start, end)]))
+    ends = datetime.datetime.combine(needed, datetime.time()) + datetime.timedelta(seconds=36 * alone)
+    assert f" {alone / 100:.2f} " in row, row
+    assert ends < deadline + datetime.timedelta(minutes=1) and deadline <= ends + datetime.timedelta(weeks=1), row
     numbers.append(number)
+    outcomes[number] = f"needs Sat {needed}."
+
+    # No possession that ends in time would have room, even without its less urgent faults.
+    for closes, treated in used:
+        if closes >= deadline:
+            break
+        kept = [(low, high) for low, high, due in treated if due <= deadline]
+        assert hundredths(*metres(sorted(kept + [(start, end)]))) > 100 * HOURS, (row, closes)
 
 # One tamper can reach only a part of so long a line before the limits do.
 assert planned > 1_000 and len(numbers) > 10_000
@@ -60,5 +91,7 @@ assert f"{len(numbers):,} faults: {planned:,} planned" in summary
 assert sorted(numbers) == list(range(1, len(numbers) + 1))
 
 titles = ElementTree.parse("plan.svg").iter("{http://www.w3.org/2000/svg}title")
-drawn = [int(match[1]) for title in titles if (match := re.match(r"F(\d+), ", title.text))]
-assert drawn == sorted(numbers)
+drawn = [(int(match[1]), title.text) for title in titles if (match := re.match(r"F(\d+), ", title.text))]
+assert [number for number, _ in drawn] == sorted(numbers)
+for number, title in drawn:
+    assert title.endswith(outcomes[number]), title
