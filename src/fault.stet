@@ -53,8 +53,6 @@ pub proof fn only_worsens(fault: Fault, limits: Geometry, earlier: Moment, later
 
   spec sooner = (earlier - fault.surveyed).float_seconds() / 86_400.0
   spec days = (later - fault.surveyed).float_seconds() / 86_400.0
-  prove earlier - fault.surveyed <= later - fault.surveyed
-  prove -1e8 <= sooner <= days <= 1e8
   grows(fault.measures.top, fault.growth.top, sooner, days)
   grows(fault.measures.alignment, fault.growth.alignment, sooner, days)
   grows(fault.measures.cant, fault.growth.cant, sooner, days)

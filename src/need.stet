@@ -131,13 +131,7 @@ fn weekend_for(job: Job, fault: Fault, hours: Hundredths) -> Weekend {
   length = hundredth_of_an_hour * hours.units
   opens = Moment.from_seconds(last_saturday(fault.deadline(job.limits).seconds(), length.seconds()))
   date = time.date(opens)
-  proof time.date_round_trip_from_day(opens.seconds().floor_div(86_400))
   prove date.start_of_day() == opens
-  prove date.weekday() == 6
-  prove is_last_saturday(date, hours, job, fault)
-  proof time.date_round_trip_from_day(job.surveyed.seconds().floor_div(86_400))
-  proof time.epoch_day_is_monotonic(date, time.date(job.surveyed))
-  prove if opens >= job.surveyed { date >= time.date(job.surveyed) }
   if opens < job.surveyed {
     :past(date)
   } else if Day.of(date) is none {

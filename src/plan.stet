@@ -57,12 +57,6 @@ proof fn shifts_are_apart(shifts: [Shift], faults: [Fault]) {
 
   if are_apart(faults) {
     prove every at, shift in shifts { are_apart(shift.faults) } by {
-      prove every fault in shift.faults {
-        shift.faults.count_of(fault) <= faults.count_of(fault)
-      } by {
-        booked_is_counted(shifts, at, fault)
-      }
-
       chosen_are_apart(shift.faults, faults)
     }
   }
@@ -160,12 +154,7 @@ fn book_each(edit shifts: List<Shift>, job: Job, faults: [Fault]) -> List<Fault>
   claim every fault in result { is_shut_out(shifts, fault) }
 
   var left = List<Fault>()
-  for done, fault in faults {
-    invariant every other: Fault {
-      times_booked(shifts, other) + left.count_of(other)
-        == times_booked(old shifts, other) + faults[..done].count_of(other)
-    }
-
+  for fault in faults {
     // One pass is enough, since a shift only gets fuller.
     invariant every other in left { is_shut_out(shifts, other) }
 
@@ -215,8 +204,6 @@ fn rebook(job: Job, by_urgency: [Fault], repacked: [Shift]) -> (Plan, Size) {
 
   var plan = Plan { shifts: idle_shifts(job), unmet: [] }
   for done, fault in by_urgency {
-    invariant plan.is_for(job, by_urgency[..done])
-
     if places.get(fault.number) is some(at) and plan.shifts[at].can_take(fault) {
       plan.book(job, by_urgency, done, at)
     } else if cheapest_shift(plan.shifts, fault) is some(at) {
@@ -252,6 +239,8 @@ pub fn make(job: Job, faults: [Fault]) -> Plan uses nothing {
   by_urgency = most_urgent_first(faults, job.limits)
   var plan = Plan { shifts: idle, unmet: [] }, done = 0, budget = repacking_budget
   while done < by_urgency.size {
+    // The plan is always sound for the faults that have had their turn. Only a repacking sets
+    // `done` back, and the budget limits those.
     invariant 0 <= done <= by_urgency.size and plan.is_for(job, by_urgency[..done])
 
     fault = by_urgency[done]

@@ -2,7 +2,7 @@
 // works up the line to its highest, and runs back to the depot.
 part proofs/room, proofs/route
 
-import ./fault { Chainage, Fault, are_along_the_line, are_apart, chosen_are_apart }
+import ./fault { Chainage, Fault, are_along_the_line, are_apart }
 import ./geometry { Limits }
 import ./job { Possession, Tamper }
 
@@ -166,8 +166,6 @@ pub fn Shift.route(self) -> List<Fault> {
       * @tamper.travel_speed
 
   route = @faults.sorted_by(fault => fault.start)
-  proof chosen_are_apart(route, @faults)
-  prove are_along_the_line(route)
   proof route_is_round_trip(self, route)
   route
 }

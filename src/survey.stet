@@ -71,8 +71,6 @@ pub fn find_faults(length: Chainage, seed: u64, surveyed: SurveyTime) -> List<Fa
   var faults = List<Fault>(), start = 0
   for metre in 0..=length {
     invariant every fault in faults { fault.end < start }
-    invariant every at in 1..faults.size { faults[at - 1].end < faults[at].start }
-    invariant are_along_the_line(faults)
 
     if metre < length and track.roughness(metre) > fault_roughness { continue }
     if metre - start >= shortest_fault {

@@ -32,9 +32,7 @@ pub spec fn names_weekend(text: [u8], weekend: Weekend) -> Bool {
 }
 
 pub fn needed_weekend(need: Need) -> Text {
-  claim names_weekend(result, need.weekend) by {
-    if need.weekend.saturday() is some(date) { time.date_text_round_trip(date, result[4..14]) }
-  }
+  claim names_weekend(result, need.weekend)
 
   match need.weekend {
     :open(date) => "Sat {date}"

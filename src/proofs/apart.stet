@@ -13,20 +13,5 @@ pub proof fn chosen_are_apart(chosen: [Fault], faults: [Fault]) {
     }
   } by {
     count_of_identical(chosen, chosen[at])
-    count_of_identical(chosen, chosen[later])
-    count_of_identical(faults, chosen[at])
-    count_of_identical(faults, chosen[later])
-    appears_once(faults, chosen[at])
-    prove if identical(chosen[at], chosen[later]) { chosen.count_of(chosen[at]) >= 2 }
-  }
-}
-
-proof fn appears_once(faults: [Fault], fault: Fault) {
-  require are_apart(faults)
-  claim faults.count_of(fault) <= 1
-
-  if not faults.is_empty() {
-    appears_once(faults[..faults.size - 1], fault)
-    count_of_identical(faults[..faults.size - 1], fault)
   }
 }

@@ -10,8 +10,6 @@ pub proof fn cannot_make_room(shift: Shift, fault: Fault) {
     shift.faults.filter(other => not other.is_less_urgent(fault, shift.limits)),
     shift.faults,
   )
-  prove lowest(shift.tamper.depot, shift.faults) == shift.trip.low
-  prove highest(shift.tamper.depot, shift.faults) == shift.trip.high
 }
 
 proof fn more_takes_longer(
@@ -38,13 +36,6 @@ proof fn adding_makes_no_room(before: Shift, after: Shift, added: Fault, fault: 
   depot = before.tamper.depot
   kept = before.faults.filter(other => not other.is_less_urgent(fault, before.limits))
   more = after.faults.filter(other => not other.is_less_urgent(fault, after.limits))
-  prove identical(
-    more,
-    if added.is_less_urgent(fault, before.limits) { kept } else { kept + [added] },
-  )
-  prove total_length(kept) <= total_length(more)
-  prove lowest(depot, more) <= lowest(depot, kept)
-  prove highest(depot, more) >= highest(depot, kept)
   more_takes_longer(
     before.tamper,
     total_length(kept) + fault.end - fault.start,

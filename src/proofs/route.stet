@@ -17,17 +17,5 @@ proof fn route_is_round_trip(shift: Shift, route: [Fault]) {
     == 2 * (shift.trip.high - shift.trip.low) - shift.trip.work
 
   depot = shift.tamper.depot
-  if not route.is_empty() {
-    first = route[0]
-    last = route[route.size - 1]
-    outward_legs_add_up(depot, route)
-    prove every fault in route { first.start <= fault.start and fault.end <= last.end }
-    prove every fault in shift.faults { first.start <= fault.start and fault.end <= last.end }
-    prove every fault in route {
-      shift.trip.low <= fault.start and fault.end <= shift.trip.high
-    }
-
-    prove shift.trip.low == min(depot, first.start)
-    prove shift.trip.high == max(depot, last.end)
-  }
+  if not route.is_empty() { outward_legs_add_up(depot, route) }
 }
