@@ -8,7 +8,8 @@
   wasn't offered, one that's full, or one that's already past. If that possession would take more
   than the 72 hours that a job file allows, no weekend would do, and the fault is listed as needing
   "more than a weekend".
-- **Which faults give way when there isn't room for all?** Here the most urgent get the room first.
+- **Which faults give way when there isn't room for all?** Here the most urgent get the room first,
+  even where that room would have met several less urgent faults.
 
 ## Rules that must always hold
 1. A scheduled fault is treated in a possession that ends before any of its measures reaches its limit.
@@ -31,12 +32,14 @@
 - A fault is tamped whole, in one possession. The tamper works toward higher chainage, and takes no
   time to set up or reverse.
 - Faults are offered room in order of deadline, and then of chainage. One that has room may be moved
-  to another possession, but is never dropped for a less urgent one.
+  to another possession, or lose its room to a more urgent one, but is never dropped for a less urgent
+  one.
 - A fault goes where it adds the least travel, and to the latest such possession. So an early weekend
   may go unused, and a fault may be treated just before its limit.
 - A fault that doesn't fit is listed as unmet even if its deadline is after the last weekend on offer.
 - A fault that's over its limit at the survey is unmet. Its deadline is worked back from its growth,
   and the weekend that it needed is marked "(past)".
+- A needed weekend is "(past)" if its Saturday is before the survey, even a survey on its Sunday.
 - Times have no zone, and clock changes are ignored. Hours are printed rounded up, and deadlines
   rounded down to the minute.
 - `--svg` refuses to replace the job file.
