@@ -180,3 +180,24 @@ test "a fault that has room loses it only to a more urgent one" (seed: u64) {
   (job, faults) = crowded_line(edit rng)
   expect_none_dropped(job, faults)
 }
+
+const two_nights_job = `
+  {
+    "length_m": 50000,
+    "seed": 47,
+    "surveyed": "2027-01-04",
+    "tamper": {"working_m_per_hour": 500, "travel_km_per_hour": 40, "depot_m": 29843},
+    "limits_mm": {"top": 20, "alignment": 16, "cant": 14, "twist": 12},
+    "weekends": [
+      {"date": "2027-01-16", "opens": "22:00", "hours": 5},
+      {"date": "2027-02-06", "opens": "22:00", "hours": 9}
+    ]
+  }
+  `
+
+test "a line is met in full when its last fault only needs one other moved aside" {
+  // The second night has room for F5 once F29 has gone to the first.
+  job = parse(two_nights_job)
+  plan = make(job, survey.find_faults(job.length, job.seed, job.surveyed))
+  expect plan.unmet.map(fault => fault.number) == []
+}
