@@ -1,6 +1,6 @@
 import random
 import ./geometry { Measure }
-import ./job { Tamper, parse }
+import ./job { Possession, Tamper, parse }
 import ./samples { fault_at, job_with, sample_tamper, survey_day, weekend }
 import ./survey
 
@@ -200,4 +200,40 @@ test "a line is met in full when its last fault only needs one other moved aside
   job = parse(two_nights_job)
   plan = make(job, survey.find_faults(job.length, job.seed, job.surveyed))
   expect plan.unmet.map(fault => fault.number) == []
+}
+
+// Whether the possession could treat just these faults, with time to spare.
+fn is_easily_done(job: Job, possession: Possession, faults: [Fault]) -> Bool {
+  rounding = 1e-9
+  hours = possession.length().float_seconds() / 3_600.0
+  faults.all(fault => is_sound_at(job, fault, possession.closes))
+    and hours_to_tamp(job.tamper, faults) <= hours - rounding
+}
+
+// Returns the unmet faults that would fit if one planned fault went to another possession.
+fn one_move_away(job: Job, plan: Plan) -> List<Int> {
+  wronged = plan.unmet.filter(fault => plan.shifts.any(shift => shift.faults.any(moved => {
+    kept = shift.faults.filter(other => other != moved)
+    is_easily_done(job, shift.possession, kept + [fault]) and plan.shifts.any(other => {
+      other.possession != shift.possession
+        and is_easily_done(job, other.possession, other.faults + [moved])
+    })
+  })))
+
+  wronged.map(fault => fault.number)
+}
+
+// Its faults are short and far apart, so most of a possession goes on travel.
+fn scattered_line(edit rng: random.Rng) -> (Job, List<Fault>) {
+  var job = job_with(List.filled_by(5, week => weekend(week, 1m * (90 + rng.below(180)))))
+  job.tamper = Tamper { ..sample_tamper, depot: rng.below(20_000) }
+  (job, List.filled_by(25, at => fault_at(800 * at, 20 + rng.below(250), F64(6 + rng.below(50)))))
+}
+
+test "no fault is unmet for want of moving one other" (seed: u64) {
+  var rng = random.new(seed)
+  for _ in 0..3 {
+    (job, faults) = scattered_line(edit rng)
+    expect one_move_away(job, make(job, faults)) == []
+  }
 }
