@@ -16,7 +16,8 @@
 2. The work and travel in a possession never exceed its hours.
 3. Each fault appears once, either in the plan or in the list of those that can't be met.
 4. No fault is listed as unmet while a possession that ends in time still has room for it, or would
-   have if its less urgent faults were taken out.
+   have if its less urgent faults were taken out. Until the search's budget is spent, nor is one that
+   would fit if one other fault went to another possession.
 5. The weekend that's named for an unmet fault is early enough, and no later one is. Unless it's marked
    "(past)" or "(after 2999)", a job file takes it and its hours, in place of any possession that it
    overlaps.
@@ -34,8 +35,8 @@
 - Faults are offered room in order of deadline, and then of chainage. One that has room may be moved
   to another possession, or lose its room to a more urgent one, but is never dropped for a less urgent
   one.
-- A fault goes where it adds the least travel, and to the latest such possession. So an early weekend
-  may go unused, and a fault may be treated just before its limit.
+- A fault goes where it adds the least travel, and to the latest such possession, unless it's moved to
+  make room. So an early weekend may go unused, and a fault may be treated just before its limit.
 - A fault that doesn't fit is listed as unmet even if its deadline is after the last weekend on offer.
 - A fault that's over its limit at the survey is unmet. Its deadline is worked back from its growth,
   and the weekend that it needed is marked "(past)".

@@ -3,9 +3,9 @@ import ./fault { Fault, are_apart, are_by_urgency, chosen_are_apart, most_urgent
 import ./job { Job }
 import ./shift { Shift, cannot_make_room }
 
-// Repacking is a search, so it has a budget: the times that it may try a fault against a shift.
-// That's a second or two of work, and only a line of many hundreds of kilometres spends it all.
-const repacking_budget = 300_000_000
+// Making room is a search, so it has a budget: the times that it may try a fault against a shift.
+// That's a few seconds of work, and only a line of hundreds of kilometres spends it all.
+const search_budget = 300_000_000
 const tries_in_each_direction = 10
 
 pub data Plan {
@@ -190,18 +190,60 @@ fn repack(job: Job, faults: [Fault]) -> List<Shift>? {
   none
 }
 
-// Books the faults afresh, each where a repacking has put it, and returns how many it has dealt
-// with. The repacking may have opened up room for a fault that was left out earlier. If so, that
-// one takes it, and this stops there, since the less urgent ones have to be packed around it.
-fn rebook(job: Job, by_urgency: [Fault], repacked: [Shift]) -> (Plan, Size) {
-  proved require are_by_urgency(by_urgency, job.limits)
-  claim result.1 <= by_urgency.size and result.0.is_for(job, by_urgency[..result.1])
+// The index of each booked fault's shift, by the fault's number.
+type Places = Map<Int, Size>
 
-  var places = Map<Int, Size>()
-  for at, shift in repacked {
+fn places_in(shifts: [Shift]) -> Places {
+  var places = Places()
+  for at, shift in shifts {
     for fault in shift.faults { places[fault.number] = at }
   }
 
+  places
+}
+
+// Looks for a booked fault that could go to another shift, and leave room for this one.
+fn move_one_aside(shifts: [Shift], fault: Fault, edit budget: Int) -> Places? {
+  if budget <= 0 { return none }
+
+  for at, shift in shifts {
+    if not shift.can_take_alone(fault) { continue }
+    budget -= shift.faults.size
+    for moved in shift.faults {
+      if not shift.can_take_instead(fault, moved) { continue }
+      budget -= shifts.size
+      for to, other in reverse shifts {
+        if to == at or not other.can_take(moved) { continue }
+        var places = places_in(shifts)
+        places[moved.number] = to
+        places[fault.number] = at
+        return places
+      }
+    }
+  }
+
+  none
+}
+
+// Looks for places for this fault and for all that are booked. Those may move, but none is dropped.
+fn make_room(job: Job, shifts: [Shift], fault: Fault, edit budget: Int) -> Places? {
+  if not shifts.any(shift => shift.can_take_alone(fault)) { return none }
+  if move_one_aside(shifts, fault, edit budget) is some(places) { return places }
+
+  cost = 2 * tries_in_each_direction * (shifts.sum(shift => shift.faults.size) + 1) * shifts.size
+  if cost > budget { return none }
+  budget -= cost
+  places_in(try repack(job, shifts.flat_map(shift => copy shift.faults) + [fault]))
+}
+
+// Books the faults afresh, each in its new place, and returns how many it has dealt with. The new
+// places may have opened up room for a fault that was left out earlier. If so, that one takes it,
+// and this stops there, since the less urgent ones have to be packed around it.
+fn rebook(job: Job, by_urgency: [Fault], places: Places, edit budget: Int) -> (Plan, Size) {
+  proved require are_by_urgency(by_urgency, job.limits)
+  claim result.1 <= by_urgency.size and result.0.is_for(job, by_urgency[..result.1])
+
+  budget -= by_urgency.size * job.possessions.size
   var plan = Plan { shifts: idle_shifts(job), unmet: [] }
   for done, fault in by_urgency {
     if places.get(fault.number) is some(at) and plan.shifts[at].can_take(fault) {
@@ -209,6 +251,8 @@ fn rebook(job: Job, by_urgency: [Fault], repacked: [Shift]) -> (Plan, Size) {
     } else if cheapest_shift(plan.shifts, fault) is some(at) {
       plan.book(job, by_urgency, done, at)
       return (plan, done + 1)
+    } else if move_one_aside(plan.shifts, fault, edit budget) is some(moved) {
+      return rebook(job, by_urgency[..done + 1], moved, edit budget)
     } else {
       plan.leave_out(job, by_urgency, done)
     }
@@ -235,11 +279,10 @@ pub fn make(job: Job, faults: [Fault]) -> Plan uses nothing {
     every shift in result.shifts { are_apart(shift.faults) }
   }
 
-  idle = idle_shifts(job)
   by_urgency = most_urgent_first(faults, job.limits)
-  var plan = Plan { shifts: idle, unmet: [] }, done = 0, budget = repacking_budget
+  var plan = Plan { shifts: idle_shifts(job), unmet: [] }, done = 0, budget = search_budget
   while done < by_urgency.size {
-    // The plan is always sound for the faults that have had their turn. Only a repacking sets
+    // The plan is always sound for the faults that have had their turn. Only a rebooking sets
     // `done` back, and the budget limits those.
     invariant 0 <= done <= by_urgency.size and plan.is_for(job, by_urgency[..done])
 
@@ -247,23 +290,12 @@ pub fn make(job: Job, faults: [Fault]) -> Plan uses nothing {
     if cheapest_shift(plan.shifts, fault) is some(at) {
       plan.book(job, by_urgency, done, at)
       done += 1
-      continue
+    } else if make_room(job, plan.shifts, fault, edit budget) is some(places) {
+      (plan, done) = rebook(job, by_urgency[..done + 1], places, edit budget)
+    } else {
+      plan.leave_out(job, by_urgency, done)
+      done += 1
     }
-
-    // The faults that are booked may be moved to make room, but never dropped for this one.
-    cost = 2 * tries_in_each_direction * (done + 1 - plan.unmet.size) * idle.size
-    if cost <= budget and idle.any(shift => shift.can_take(fault)) {
-      budget -= cost
-      booked = plan.shifts.flat_map(shift => copy shift.faults)
-      if repack(job, booked + [fault]) is some(repacked) {
-        budget -= plan.unmet.size * idle.size  // Rebooking tries each of those again.
-        (plan, done) = rebook(job, by_urgency[..done + 1], repacked)
-        continue
-      }
-    }
-
-    plan.leave_out(job, by_urgency, done)
-    done += 1
   }
 
   proof shifts_are_apart(plan.shifts, faults)

@@ -230,10 +230,24 @@ fn scattered_line(edit rng: random.Rng) -> (Job, List<Fault>) {
   (job, List.filled_by(25, at => fault_at(800 * at, 20 + rng.below(250), F64(6 + rng.below(50)))))
 }
 
-test "no fault is unmet for want of moving one other" (seed: u64) {
+fn expect_none_one_move_away(seed: u64) {
   var rng = random.new(seed)
   for _ in 0..3 {
     (job, faults) = scattered_line(edit rng)
     expect one_move_away(job, make(job, faults)) == []
   }
+}
+
+test "no fault is unmet for want of moving one other" (seed: u64) {
+  expect_none_one_move_away(seed)
+}
+
+// Few seeds draw this case.
+test "nor is one when it's a later repacking that allows the move" { expect_none_one_move_away(39) }
+
+test "moving one fault aside never takes room from a more urgent one" (seed: u64) {
+  var rng = random.new(seed)
+  (job, faults) = scattered_line(edit rng)
+  expect passed_over(job, make(job, faults)) == []
+  expect_none_dropped(job, faults)
 }

@@ -119,6 +119,26 @@ pub fn Shift.can_take(self, fault: Fault) -> Bool {
   @ends_in_time_for(fault) and @seconds_with(fault) <= @possession.length().seconds()
 }
 
+// Whether it could take the fault if it had no others.
+pub fn Shift.can_take_alone(self, fault: Fault) -> Bool {
+  Shift.new(@possession, @tamper, @limits).can_take(fault)
+}
+
+// Whether it could take the fault in place of `leaving`, which is one of its own.
+pub fn Shift.can_take_instead(self, fault: Fault, leaving: Fault) -> Bool {
+  // Only a fault at one end of the trip shortens it by leaving.
+  var trip = Trip { ..@trip, work: @trip.work - leaving.length() }
+  if leaving.start == @trip.low or leaving.end == @trip.high {
+    trip = Trip.idle(@tamper)
+    for other in @faults {
+      if other.number != leaving.number { trip = trip.including(other) }
+    }
+  }
+
+  trip.including(fault).seconds(@tamper) <= @possession.length().seconds()
+    and @ends_in_time_for(fault)
+}
+
 pub fn Shift.add(edit self, fault: Fault) {
   proved require @has_room_for(fault)
 

@@ -34,6 +34,18 @@ test "faults on the way share the travel" {
   expect shift.route().map(fault => fault.start) == [2_000, 9_000]
 }
 
+test "a fault that leaves gives up its work, and its travel too if it's at the end of the trip" {
+  // These take 0.1 h each to tamp, and the whole trip takes 2.19 h.
+  (near, far) = (fault_at(2_000, 50, 30.0), fault_at(9_950, 50, 30.0))
+  var shift = shift_of(2h + 684s)
+  shift.offer(near)
+  shift.offer(far)
+  expect shift.can_take_instead(fault_at(3_000, 50, 30.0), near)
+  expect not shift.can_take_instead(fault_at(3_000, 51, 30.0), near)
+  expect shift.can_take_instead(fault_at(3_000, 700, 30.0), far)
+  expect not shift.can_take_instead(fault_at(3_000, 50, 5.0), far)
+}
+
 test "a trip is as long as the route when it's followed leg by leg" (
   depot: u16,
   stretches: List<(u8, u8)>,
