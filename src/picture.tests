@@ -1,3 +1,4 @@
+import ./job { Possession }
 import ./plan
 import ./samples { fault_at, job_with, survey_day, weekend }
 import ./survey
@@ -59,4 +60,29 @@ test "every fault is drawn once, with or without weekends" (seed: u64, has_weeke
 test "the line's name can't add markup" {
   svg = drawn(Job { ..one_weekend, name: "<script>A & B" }, [])
   expect svg.contains("&lt;script&gt;A &amp; B") and not svg.contains("<script")
+}
+
+// Returns the `y` of the first shape in the group that begins with this tag.
+fn y_of(group: Str, tag: Str) -> F64 {
+  shape = group.cut_text(tag).1 else panic("it isn't drawn")
+  after = shape.cut_text(" y='").1 else panic("it has a place")
+  after.cut('\'').0.to_float() else panic("that's a number")
+}
+
+// Returns how many pixels below the middle of its band each possession's date is written.
+fn label_drifts(job: Job) -> List<F64> {
+  svg = drawn(job, [])
+  groups = svg.lines().filter(line => line.contains(" h</title>"))
+  groups.map(group => (y_of(group, "<text") - 4.0) - (y_of(group, "<rect") + 2.0))
+}
+
+test "with Saturday and Sunday nights all spring, each date stays beside its own weekend" {
+  nights = List.filled_by(32, at => {
+    opens = weekend(8 + at / 2, 4h).opens + 22h + 24h * (at % 2)
+    Possession { opens, closes: opens + 4h }
+  })
+
+  drifts = label_drifts(job_with(nights))
+  expect drifts.size == 32
+  expect drifts[0].abs() < weekend_room and drifts[31].abs() < weekend_room
 }
