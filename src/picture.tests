@@ -1,3 +1,4 @@
+import random
 import ./job { Possession }
 import ./plan
 import ./samples { fault_at, job_with, survey_day, weekend }
@@ -85,4 +86,32 @@ test "with Saturday and Sunday nights all spring, each date stays beside its own
   drifts = label_drifts(job_with(nights))
   expect drifts.size == 32
   expect drifts[0].abs() < weekend_room and drifts[31].abs() < weekend_room
+}
+
+// Up to four possessions on each of up to twenty weekends, closing at any time until Monday's end.
+fn busy_weekends(edit rng: random.Rng) -> List<Possession> {
+  var possessions = List<Possession>()
+  (first, busiest) = (rng.below(30), 1 + rng.below(4))
+  for week in first..first + rng.below(21) {
+    count = rng.below(busiest + 1)
+    var opens = weekend(week, 1h).opens
+    for at in 0..count {
+      closes = opens + 1h * (1 + rng.below(if at == count - 1 { 72 - 15 * at } else { 15 }))
+      possessions.push(Possession { opens, closes })
+      opens = closes
+    }
+  }
+
+  possessions
+}
+
+// Four days part one weekend from the next, so a date that's this near can't be taken for
+// another's.
+test "every date is written within two days of its band" (seed: u64) {
+  var rng = random.new(seed)
+  job = job_with(busy_weekends(edit rng))
+  two_days = Layout.new(job, 0).y(survey_day + 48h) - chart_top
+  drifts = label_drifts(job)
+  expect drifts.size == job.possessions.size
+  for drift in drifts { expect drift.abs() < two_days }
 }
