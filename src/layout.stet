@@ -11,7 +11,7 @@ pub const weekend_room = 22.0
 const tick_room = 70.0
 const smallest_plot_width = 900.0
 const smallest_chart_height = 420.0
-const smallest_day_height = 4.0
+const days_between_weekends = 4.0  // from the end of Monday until Saturday
 
 // The chart has a margin above and below it, for times that are off its ends.
 pub const overflow_height = 22.0
@@ -28,7 +28,11 @@ pub type Layout {
 pub fn Layout.new(job: Job, fault_count: Int) -> Layout {
   end = (job.possessions.last()?.closes else job.surveyed) + 24h * 56
   days = (end - job.surveyed).float_seconds() / 86_400.0
-  height = max(smallest_day_height * days, 1.3 * weekend_room * F64(job.possessions.size))
+
+  // One weekend's labels fit in the gap before the next, so they never push that one's along.
+  weekends = job.possessions.chunks_by(possession => time.date(possession.opens).iso_week())
+  most_labels = weekends.map(possessions => possessions.size).max() else 0
+  height = days * weekend_room * F64(most_labels) / days_between_weekends
   Layout {
     right: left + max(smallest_plot_width, 1.3 * label_room * F64(fault_count)).ceil(),
     chart_bottom: chart_top + max(smallest_chart_height, height).ceil(),
