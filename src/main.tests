@@ -124,3 +124,11 @@ test "a damaged job is read or refused, without a panic" (position: u16, new_byt
   if new_byte is some(byte) { source[index] = byte } else { source.truncate(index) }
   _ = job.parse(source) catch e { expect not e.message.is_empty() }
 }
+
+test "a fault that can still be met on the Sunday of the survey isn't marked past" with scenarios {
+  with_job(slow_job("2027-01-10", "30", "").replace(`"twist": 12`, `"twist": 8`), () => {
+    row = run_command("job.json").stdout.lines().first_where(line => line.contains("F9 "))
+      else panic("every fault is listed")
+    expect row.contains("Tue 2027-01-12 20:52  Sun 2027-01-10  ")
+  })
+}
