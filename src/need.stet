@@ -75,6 +75,14 @@ spec fn is_last_saturday(date: Date, hours: Hundredths, job: Job, fault: Fault) 
   }
 }
 
+// Whether these hours would end too late, on every day for which a job file can ask for them.
+spec fn is_beyond_saving(hours: Hundredths, job: Job, fault: Fault) -> Bool {
+  every date: Date {
+    not can_ask_for(date, hours, time.date(job.surveyed))
+      or not fault.is_within(job.limits, date.start_of_day() + 36s * hours.units)
+  }
+}
+
 spec fn is_weekend_for(weekend: Weekend, hours: Hundredths, job: Job, fault: Fault) -> Bool {
   match weekend {
     :open(date) => is_last_saturday(date, hours, job, fault)
@@ -125,6 +133,7 @@ fn hours_for(job: Job, fault: Fault) -> Hundredths {
 fn weekend_for(job: Job, fault: Fault, hours: Hundredths) -> Weekend {
   proved require hours > 0
   claim is_weekend_for(result, hours, job, fault)
+  claim if result is :past(_) { is_beyond_saving(hours, job, fault) }
 
   if Hours.of(hours) is none { return :none_long_enough }
 
@@ -145,6 +154,9 @@ pub fn Need.of(job: Job, fault: Fault) -> Need {
   claim are_least_hours(result.hours, job, fault)
   claim is_weekend_for(result.weekend, result.hours, job, fault)
   claim is_reason(result.reason, job, fault)
+
+  // The planner is never told that it's too late while some possession would still do.
+  claim if result.weekend is :past(_) { is_beyond_saving(result.hours, job, fault) }
 
   hours = hours_for(job, fault)
   Need { weekend: weekend_for(job, fault, hours), hours, reason: reason_for(job, fault) }
