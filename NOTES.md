@@ -20,7 +20,7 @@
    would fit if one other fault went to another possession.
 5. The weekend that's named for an unmet fault is early enough, and no later one is. Unless it's marked
    "(past)" or "(after 2999)", a job file takes it and its hours, in place of any possession that it
-   overlaps.
+   overlaps. It's marked "(past)" only if no possession that a job file takes could meet the fault.
 6. Faults lie on the line, at whole metres of chainage, and never overlap.
 7. The same job always gives the same faults, plan and picture.
 
@@ -40,7 +40,8 @@
 - A fault that doesn't fit is listed as unmet even if its deadline is after the last weekend on offer.
 - A fault that's over its limit at the survey is unmet. Its deadline is worked back from its growth,
   and the weekend that it needed is marked "(past)".
-- A needed weekend is "(past)" if its Saturday is before the survey, even a survey on its Sunday.
+- A needed weekend is named by its Saturday. If the survey was on its Sunday, and a possession from
+  00:00 that day would do, it's named by the Sunday.
 - Times have no zone, and clock changes are ignored. Hours are printed rounded up, and deadlines
   rounded down to the minute.
 - `--svg` refuses to replace the job file.

@@ -13,7 +13,8 @@ pub table Reason | text: Str {
   full           | "those in time are full"
 }
 
-// The last weekend that would do, by its Saturday. A job file can ask only for one that's `open`.
+// The last weekend that would do, by its Saturday, or by its Sunday if that's the day of the
+// survey. A job file can ask only for one that's `open`.
 pub type Weekend =
   | open(Date)
   | past(Date)        // It came before the survey.
@@ -26,7 +27,7 @@ pub data Need {
   reason: Reason,
 }
 
-pub fn Weekend.saturday(self) -> Date? {
+pub fn Weekend.date(self) -> Date? {
   match self {
     :open(date) | :past(date) | :far_off(date) => date
     :none_long_enough => none
@@ -66,13 +67,16 @@ spec fn are_least_hours(hours: Hundredths, job: Job, fault: Fault) -> Bool {
     and not is_long_enough(job, fault, 36 * (hours.units - 1))
 }
 
-// Whether a possession of these hours from 00:00 on this Saturday closes before the limit, and none
-// that opens a week or more later does.
-spec fn is_last_saturday(date: Date, hours: Hundredths, job: Job, fault: Fault) -> Bool {
+// Whether a possession of these hours from 00:00 on this day closes before the limit, and none on a
+// later weekend does.
+spec fn is_last_weekend(date: Date, hours: Hundredths, job: Job, fault: Fault) -> Bool {
   closes = date.start_of_day() + 36s * hours.units
-  date.weekday() == 6 and fault.is_within(job.limits, closes) and every later: Moment {
-    later < closes + 168h or not fault.is_within(job.limits, later)
-  }
+  until_next_saturday = if date.weekday() == 6 { 168h } else { 144h }
+  (date.weekday() == 6 or date.weekday() == 7 and date == time.date(job.surveyed))
+    and fault.is_within(job.limits, closes)
+    and every later: Moment {
+      later < closes + until_next_saturday or not fault.is_within(job.limits, later)
+    }
 }
 
 // Whether these hours would end too late, on every day for which a job file can ask for them.
@@ -84,12 +88,12 @@ spec fn is_beyond_saving(hours: Hundredths, job: Job, fault: Fault) -> Bool {
 }
 
 spec fn is_weekend_for(weekend: Weekend, hours: Hundredths, job: Job, fault: Fault) -> Bool {
+  surveyed = time.date(job.surveyed)
   match weekend {
-    :open(date) => is_last_saturday(date, hours, job, fault)
-      and can_ask_for(date, hours, time.date(job.surveyed))
-    :past(date) => is_last_saturday(date, hours, job, fault) and date.start_of_day() < job.surveyed
-    :far_off(date) => is_last_saturday(date, hours, job, fault)
-      and date.start_of_day() >= job.surveyed
+    :open(date) => is_last_weekend(date, hours, job, fault) and can_ask_for(date, hours, surveyed)
+    :past(date) => is_last_weekend(date, hours, job, fault) and date < surveyed
+    :far_off(date) => is_last_weekend(date, hours, job, fault)
+      and date >= surveyed
       and not (1900 <= date.year <= 2999)
     :none_long_enough => hours > 72
   }
@@ -138,10 +142,19 @@ fn weekend_for(job: Job, fault: Fault, hours: Hundredths) -> Weekend {
   if Hours.of(hours) is none { return :none_long_enough }
 
   length = hundredth_of_an_hour * hours.units
-  opens = Moment.from_seconds(last_saturday(fault.deadline(job.limits).seconds(), length.seconds()))
+  deadline = fault.deadline(job.limits)
+  var opens = Moment.from_seconds(last_saturday(deadline.seconds(), length.seconds()))
+
+  // After a survey on that Sunday, there's still time until the end of Monday.
+  surveyed = time.date(job.surveyed)
+  sunday = opens + 24h
+  if time.date(sunday) == surveyed and length <= 48h and sunday + length < deadline {
+    opens = sunday
+  }
+
   date = time.date(opens)
   prove date.start_of_day() == opens
-  if opens < job.surveyed {
+  if date < surveyed {
     :past(date)
   } else if Day.of(date) is none {
     :far_off(date)

@@ -4,7 +4,7 @@ import ./samples { fault_at, job_with, survey_day, weekend }
 import ./survey
 
 fn saturday_for(fault: Fault) -> Text {
-  "{Need.of(job_with([]), fault).weekend.saturday() else panic("it has one")}"
+  "{Need.of(job_with([]), fault).weekend.date() else panic("it has one")}"
 }
 
 fn date(text: Str) -> Date { Date.parse(text) else panic("that's a date") }
@@ -24,6 +24,29 @@ test "a fault that can't wait for the first weekend needed one that's past" {
   expect saturday_for(fault_at(0, 50, 3.0)) == "2027-01-02"
   expect saturday_for(fault_at(0, 50, -3.0)) == "2026-12-26"
   expect Need.of(job_with([]), fault_at(0, 50, each(3.0, -3.0))).weekend is :past(_)
+}
+
+test "after a survey on its Sunday, a weekend is past only if that Sunday wouldn't do" {
+  surveyed = date("2027-01-10").start_of_day()
+  job = Job { ..job_with([]), surveyed }
+
+  // The limit is reached at 03:00. The first trip takes 3 hours, and the second 2.98.
+  expect Need.of(job, Fault { ..fault_at(9_750, 500, 0.125), surveyed }).weekend
+    == :past(date("2027-01-09"))
+  expect Need.of(job, Fault { ..fault_at(9_650, 500, 0.125), surveyed }).weekend
+    == :open(date("2027-01-10"))
+
+  // At 1 km/h throughout, the first trip ends with Monday, and the second 7.2 s later.
+  slow = Job {
+    ..job,
+    length: 40_000,
+    tamper: Tamper { working_speed: 1_000, travel_speed: 1_000, depot: 0 },
+  }
+
+  expect Need.of(slow, Fault { ..fault_at(23_900, 100, 4.0), surveyed }).weekend
+    == :open(date("2027-01-10"))
+  expect Need.of(slow, Fault { ..fault_at(23_901, 100, 4.0), surveyed }).weekend
+    == :past(date("2027-01-09"))
 }
 
 test "no weekend is named for a fault that takes longer than any possession may" {
@@ -59,7 +82,7 @@ fn is_met_by(fault: Fault, opens: Moment, length: Duration) -> Bool {
 test "granting the need meets the fault, and a week later or a shorter time doesn't" (seed: u64) {
   for fault in survey.find_faults(5_000, seed, survey_day) {
     need = Need.of(job_with([]), fault)
-    saturday = need.weekend.saturday() else panic("this line is short")
+    saturday = need.weekend.date() else panic("this line is short")
     (opens, length) = (saturday.start_of_day(), 36s * need.hours.units)
     expect saturday.weekday() == 6
     expect is_met_by(fault, opens, length)

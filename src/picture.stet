@@ -170,7 +170,7 @@ fn Picture.fault(self, entry: Entry, label_x: F64) -> Html {
     need = Need.of(@job, fault)
     outcome = "Can't be met: needs {wording.needed_weekend(need)}."
     parts.push(line("dashed", x, track_y, x, deadline_y))
-    if need.weekend.saturday() is some(date) { parts.push(ring(x, @layout.y(date.start_of_day()))) }
+    if need.weekend.date() is some(date) { parts.push(ring(x, @layout.y(date.start_of_day()))) }
     parts.push(cross(x, deadline_y))
   }
 

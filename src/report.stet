@@ -52,7 +52,7 @@ fn need_cells(job: Job, fault: Fault) -> List<Text> {
 fn unmet_section(job: Job, unmet: [Fault]) -> Text {
   var rows: List<List<Text>> = [fault_headings + need_headings]
   for fault in unmet { rows.push(fault_cells(job, fault) + need_cells(job, fault)) }
-  "Can't be met (the hours are for that fault alone, from 00:00 on the Saturday)\n{unicode.format_table(rows, alignments)}"
+  "Can't be met (the hours are for that fault alone, from 00:00 on the day that's named)\n{unicode.format_table(rows, alignments)}"
 }
 
 pub fn write(job: Job, plan: Plan) -> Text uses nothing {

@@ -20,7 +20,7 @@ test "the report lists each possession's faults along the line, and then the unm
 
     Sat 2027-01-16 00:00 to Sat 2027-01-16 00:01: not used
 
-    Can't be met (the hours are for that fault alone, from 00:00 on the Saturday)
+    Can't be met (the hours are for that fault alone, from 00:00 on the day that's named)
     Fault  From m  To m  Measure  Reaches its limit     Weekend needed         Hours  Why it isn't met
     F7000    7000  7100  twist    Wed 2027-01-06 00:00  Sat 2027-01-02 (past)   1.61  no possession ends in time
     F6000    6000  6500  twist    Sun 2027-01-24 00:00  Sat 2027-01-23          2.25  those in time are full

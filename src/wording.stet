@@ -22,22 +22,26 @@ pub fn hours(length: Duration) -> Text {
   "{hundredths / 100}.{(hundredths % 100).zero_pad(2)}"
 }
 
-// Whether the text gives this weekend's Saturday, with a mark unless a job file can ask for it.
+// Whether the text gives this weekend's date, with a mark unless a job file can ask for it.
 pub spec fn names_weekend(text: [u8], weekend: Weekend) -> Bool {
-  date = weekend.saturday() else return text == "more than a weekend"
+  date = weekend.date() else return text == "more than a weekend"
   text.size >= 14
-    and text[..4] == "Sat "
+    and text[..4] == (if date.weekday() == 7 { "Sun " } else { "Sat " })
     and time.parsed_date(text[4..14]) == some(date)
     and (text.size == 14) == (weekend is :open(_))
+}
+
+fn weekend_day(date: time.Date) -> Text {
+  if date.weekday() == 7 { "Sun {date}" } else { "Sat {date}" }
 }
 
 pub fn needed_weekend(need: Need) -> Text {
   claim names_weekend(result, need.weekend)
 
   match need.weekend {
-    :open(date) => "Sat {date}"
-    :past(date) => "Sat {date} (past)"
-    :far_off(date) => "Sat {date} (after 2999)"
+    :open(date) => weekend_day(date)
+    :past(date) => "{weekend_day(date)} (past)"
+    :far_off(date) => "{weekend_day(date)} (after 2999)"
     :none_long_enough => "more than a weekend"
   }
 }
