@@ -60,6 +60,11 @@ fn run(options: Options) {
   claim never uses Clock
   claim never uses Random
 
+  // The faults are those of the seed that the planner chose.
+  claim before survey.find_faults(_, seed, _) {
+    any job.parse(_) returned parsed { seed == (options.seed else parsed.seed) }
+  }
+
   given = read_job(options.job)
   faults = survey.find_faults(given.length, options.seed else given.seed, given.surveyed)
   planned = plan.make(given, faults)
