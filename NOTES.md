@@ -1,6 +1,20 @@
 # Notes
 
 ## Open questions about the spec
+- **Should adding the needed weekend to the job always meet its fault?** Here it doesn't. The hours are
+  for that fault alone, and the job is planned afresh, so other faults may take them. In the example,
+  F14, F12 and F49 all need 2027-07-31, and F49's 2.01 hours go to the other two. In generated jobs
+  this happened to 208 of 918 needs, and in 24 of those no more urgent fault was unmet. The
+  alternatives are to list the total that each weekend needs, or to let a job file reserve a
+  possession for a fault.
+- **How hard should it search before it says that a fault can't be met?** Here the search is quick, and
+  misses some plans. Of 2,000 generated jobs, 319 had a fault unmet for lack of room. Simulated
+  annealing, at up to a second a fault, found room for the most urgent such fault in 83 of them,
+  and for all such faults in 22. One is 40 km with seed 162, a tamper at 300 m and 40 km an hour from
+  18,843 m, and 6, 8 and 7 hours from 22:00 on 2027-01-30, 02-20 and 03-13, with the example's survey
+  and limits. For the same reason, adding a weekend sometimes leaves more faults unmet.
+- **Is a fault that's due after the last weekend on offer one that "can't be met"?** Here it is, if it
+  doesn't fit, as are all five in the example. They could be listed apart, as work for a later plan.
 - **Where does the tamper start?** The spec counts travel, but doesn't say from where. Here it leaves
   one depot when a possession opens, and has to be back there when it closes.
 - **Which weekend would a fault "need"?** Here it's the last one on which a possession for that fault
@@ -37,11 +51,12 @@
   one.
 - A fault goes where it adds the least travel, and to the latest such possession, unless it's moved to
   make room. So an early weekend may go unused, and a fault may be treated just before its limit.
-- A fault that doesn't fit is listed as unmet even if its deadline is after the last weekend on offer.
 - A fault that's over its limit at the survey is unmet. Its deadline is worked back from its growth,
   and the weekend that it needed is marked "(past)".
 - A needed weekend is named by its Saturday. If the survey was on its Sunday, and a possession from
   00:00 that day would do, it's named by the Sunday.
 - Times have no zone, and clock changes are ignored. Hours are printed rounded up, and deadlines
   rounded down to the minute.
+- The chart runs from the survey until eight weeks after the last possession. A deadline or a needed
+  weekend outside that is drawn in the margin, so only the text gives its date.
 - `--svg` refuses to replace the job file.
