@@ -132,3 +132,25 @@ test "a fault that can still be met on the Sunday of the survey isn't marked pas
     expect row.contains("Tue 2027-01-12 20:52  Sun 2027-01-10  ")
   })
 }
+
+// Returns the job with these entries added to its weekends.
+fn with_weekends(job_text: Str, entries: [Text]) -> Text {
+  (head, some(rest)) = job_text.cut_text(`"weekends": [`) else panic("a job has weekends")
+  comma = if entries.is_empty() or rest.trim().starts_with("]") { "" } else { "," }
+  "{head}\"weekends\": [{entries.join(",")}{comma}{rest}"
+}
+
+// Whether the report lists the fault under a possession that opens at 00:00 on this date.
+fn is_treated_on(printed: Str, date: Str, number: Int) -> Bool {
+  printed.split_text("\n\n").any(section => {
+    section.contains("{date} 00:00 to ") and section.contains("F{number} ")
+  })
+}
+
+test "the weekend that's won for F49 treats it, though F12 and F14 are more urgent" with scenarios {
+  won = `{ "date": "2027-07-31", "hours": 2.01, "for": [49] }`
+  with_job(with_weekends(example, [won]), () => {
+    result = run_command("job.json")
+    expect result.stderr == "" and is_treated_on(result.stdout, "2027-07-31", 49)
+  })
+}
