@@ -1,7 +1,10 @@
 // These tests run the real main on a simulated machine.
+import random
 import time
 import server/scenarios { CommandResult, read_file, run_command }
 import ./fault { Fault }
+import ./need { Need }
+import ./samples { survey_day }
 
 const example: Str = embed "../examples/ashby.json"
 
@@ -153,4 +156,52 @@ test "the weekend that's won for F49 treats it, though F12 and F14 are more urge
     result = run_command("job.json")
     expect result.stderr == "" and is_treated_on(result.stdout, "2027-07-31", 49)
   })
+}
+
+// A short line whose tamper is slow enough to leave faults unmet. It's surveyed on any day of the
+// week, and some of its weekends have a possession on offer.
+fn drawn_job(edit rng: random.Rng) -> Text {
+  var weekends = List<Text>()
+  for week in 0..rng.below(12) {
+    if rng.below(2) == 0 { continue }
+    date = time.date(survey_day + 24h * (12 + 7 * week + rng.below(2)))
+    opens = "0{rng.below(5)}:00"
+    weekends.push("\{\"date\": \"{date}\", \"opens\": \"{opens}\", \"hours\": {1 + rng.below(3)}}")
+  }
+
+  surveyed = time.date(survey_day + 24h * rng.below(7))
+  working = [4, 20, 100][rng.below(3)]
+  """
+    \{
+      "length_m": 6000, "seed": {rng.below(1_000)}, "surveyed": "{surveyed}",
+      "tamper": \{"working_m_per_hour": {working}, "travel_km_per_hour": 20, "depot_m": 2000},
+      "limits_mm": \{"top": 16, "alignment": 13, "cant": 11, "twist": 9},
+      "weekends": [{weekends.join(",")}]
+    }
+    """
+}
+
+fn planned(job_text: Str) -> (job.Job, plan.Plan) {
+  given = job.parse(job_text)
+  (given, plan.make(given, survey.find_faults(given.length, given.seed, given.surveyed)))
+}
+
+fn report_for(job_text: Str) -> Text {
+  (given, made) = planned(job_text)
+  report.write(given, made)
+}
+
+test "a needed weekend that's won for its fault meets it, whatever else is unmet" (seed: u64) {
+  var rng = random.new(seed)
+  job_text = drawn_job(edit rng)
+  (given, made) = planned(job_text)
+  for fault in made.unmet {
+    need = Need.of(given, fault)
+    :open(date) = need.weekend else continue
+    (opens, closes) = (date.start_of_day(), date.start_of_day() + 36s * need.hours.units)
+    if given.possessions.any(other => other.opens < closes and opens < other.closes) { continue }
+
+    won = "\{\"date\": \"{date}\", \"hours\": {need.hours}, \"for\": [{fault.number}]}"
+    expect is_treated_on(report_for(with_weekends(job_text, [won])), "{date}", fault.number)
+  }
 }
