@@ -19,7 +19,11 @@ pub data Tamper { working_speed: MetresPerHour, travel_speed: MetresPerHour, dep
   where working_speed <= travel_speed
 
 // The time for which the line is closed to trains and the tamper may be out.
-pub data Possession { opens: Moment, closes: Moment } where opens < closes
+pub data Possession {
+  opens: Moment,
+  closes: Moment,
+  named: List<Int> = [],  // the numbers of the faults that it's for
+} where opens < closes
 
 pub fn Possession.length(self) -> Duration { @closes - @opens }
 
@@ -50,9 +54,10 @@ data TamperEntry {
   depot_m: Chainage = 0,
 }
 
-data WeekendEntry { date: Day, opens: TimeOfDay?, hours: Hours }
+data WeekendEntry { date: Day, opens: TimeOfDay?, hours: Hours, named: List<Int> = [] }
 
 JobFile is Json
+WeekendEntry is Json { named as "for" }
 
 pub type Invalid { pub message: Text }
 
@@ -79,7 +84,7 @@ fn read_possession(entry: WeekendEntry, surveyed: Date) -> Possession {
       and entry.date >= surveyed
       and end <= midnight + 86_400_000_000 * (9 - entry.date.weekday()))
   claim if succeeds {
-    result.opens.micros() == start and result.closes.micros() == end
+    result.opens.micros() == start and result.closes.micros() == end and result.named == entry.named
   }
 
   date = entry.date
@@ -96,7 +101,7 @@ fn read_possession(entry: WeekendEntry, surveyed: Date) -> Possession {
     fail Invalid { message: "the possession on {date} runs past the end of Monday" }
   }
 
-  Possession { opens, closes }
+  Possession { opens, closes, named: entry.named }
 }
 
 // Whether a job file with this survey date takes `{"date": date, "hours": hours}` as a weekend.

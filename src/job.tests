@@ -6,7 +6,7 @@ const sample = `
     "limits_mm": {"top": 20, "alignment": 16, "cant": 14, "twist": 12.5},
     "weekends": [
       {"date": "2027-01-17", "hours": 6.25},
-      {"date": "2027-01-09", "opens": "22:30", "hours": 8}
+      {"date": "2027-01-09", "opens": "22:30", "hours": 8, "for": [3, 1]}
     ]
   }
   `
@@ -28,7 +28,11 @@ test "a job is read, with its possessions in order" {
     tamper: Tamper { working_speed: 500, travel_speed: 32_200, depot: 1000 },
     limits: Geometry { top: 20.0, alignment: 16.0, cant: 14.0, twist: 12.5 },
     possessions: [
-      Possession { opens: moment("2027-01-09T22:30"), closes: moment("2027-01-10T06:30") },
+      Possession {
+        opens: moment("2027-01-09T22:30"),
+        closes: moment("2027-01-10T06:30"),
+        named: [3, 1],
+      },
       Possession { opens: moment("2027-01-17T00:00"), closes: moment("2027-01-17T06:15") },
     ],
   }
@@ -54,6 +58,7 @@ test "the line, the tamper and the limits have to make sense" {
 test "a bad or misspelled field is named" {
   expect refusal("5000", each("5000.5", "-1", "10000001")).contains("length_m")
   expect refusal("6.25", each("0", "-2", "6.251")).contains("weekends[0].hours")
+  expect refusal("[3, 1]", each("3", "[1.5]", `["F3"]`, "null")).contains("weekends[1].for")
   expect refusal("500,", "0,").contains("working_m_per_hour")
   expect refusal("32.2", "0").contains("travel_km_per_hour")
   expect refusal("2027-01-04", each("2027-02-30", "1899-12-31")).contains("surveyed")

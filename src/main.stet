@@ -38,9 +38,13 @@ claim before picture.draw(given, planned) {
 
 type Failure = bad_input(Text) | write_failed(Text)
 
+fn refusal(file: cli.File, invalid: job.Invalid) -> Failure {
+  :bad_input("{file.text()}: {invalid.message}")
+}
+
 fn read_job(file: cli.File) -> job.Job {
   source = io.read(file.path()) catch e { fail Failure.bad_input("{e}") }
-  job.parse(source) catch e { fail Failure.bad_input("{file.text()}: {e.message}") }
+  job.parse(source) catch e { fail refusal(file, e) }
 }
 
 fn save_picture(file: cli.File, job_file: cli.File, svg: Str) {
@@ -67,7 +71,7 @@ fn run(options: Options) {
 
   given = read_job(options.job)
   faults = survey.find_faults(given.length, options.seed else given.seed, given.surveyed)
-  planned = plan.make(given, faults)
+  planned = plan.make(given, faults) catch e { fail refusal(options.job, e) }
   if options.svg is some(file) {
     save_picture(file, options.job, picture.draw(given, planned))
   }

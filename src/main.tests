@@ -205,3 +205,63 @@ test "a needed weekend that's won for its fault meets it, whatever else is unmet
     expect is_treated_on(report_for(with_weekends(job_text, [won])), "{date}", fault.number)
   }
 }
+
+// Five faults on 6 km. `weekends` is what goes in that list.
+fn short_job(weekends: Str) -> Text {
+  """
+    \{
+      "length_m": 6000, "seed": 190, "surveyed": "2027-01-04",
+      "tamper": \{"working_m_per_hour": 100, "travel_km_per_hour": 20},
+      "limits_mm": \{"top": 15, "alignment": 12, "cant": 11, "twist": 9},
+      "weekends": [{weekends}]
+    }
+    """
+}
+
+const wrongly_named = [
+  (
+    `{"date": "2027-01-09", "hours": 8, "for": [6]}`,
+    "F6 isn't one of the line's faults, for this seed",
+  ),
+  (
+    `{"date": "2027-01-09", "hours": 8, "for": [0]}`,
+    "F0 isn't one of the line's faults, for this seed",
+  ),
+  (`{"date": "2027-01-09", "hours": 0.36, "for": [1, 1]}`, "F1 is named twice"),
+  (
+    `{"date": "2027-01-09", "hours": 8, "for": [1]}, {"date": "2027-01-16", "hours": 8, "for": [3, 1]}`,
+    "F1 is named twice",
+  ),
+  (
+    `{"date": "2027-01-16", "hours": 8, "for": [2]}`,
+    "the possession on 2027-01-16 doesn't close before F2 reaches its limit, on Thu 2027-01-14 04:45",
+  ),
+  (
+    `{"date": "2027-01-30", "hours": 2.02, "for": [1, 5]}`,
+    "the possession on 2027-01-30 needs 2.03 hours for the faults that it names",
+  ),
+]
+
+test "a possession that can't treat what it names is refused, with no plan or picture"
+    with scenarios {
+  (weekends, message) = each(wrongly_named)
+  with_job(short_job(weekends), () => {
+    expect run_command("job.json --svg a.svg")
+      == CommandResult { exit_code: 2, stderr: "tamping: job.json: {message}\n" }
+    expect read_file("a.svg") is none
+  })
+}
+
+test "a number in `for` has to be a fault of the seed in use" with scenarios {
+  with_job(short_job(`{"date": "2027-01-09", "hours": 8, "for": [6]}`), () => {
+    expect run_command("job.json").exit_code == 2
+    expect run_command("job.json --seed 1").exit_code == 0
+  })
+}
+
+test "`for` is in any order, and an empty one is the same as none" {
+  entry = `{"date": "2027-01-30", "hours": 2.03, "for": [1, 5]}`
+  expect report_for(short_job(entry.replace("1, 5", "5, 1"))) == report_for(short_job(entry))
+  expect report_for(short_job(entry.replace("1, 5", "")))
+    == report_for(short_job(entry.replace(`, "for": [1, 5]`, "")))
+}

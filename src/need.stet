@@ -2,7 +2,7 @@
 import time { Date }
 import ./fault { Fault }
 import ./job { Day, Hours, Hundredths, Job, Possession, can_ask_for, hundredth_of_an_hour }
-import ./shift { Shift, Trip, is_time_enough }
+import ./shift { Trip, is_time_enough }
 
 const week_seconds = 7 * 86_400
 const a_saturday = 2 * 86_400  // 3 January 1970, in seconds
@@ -111,6 +111,7 @@ fn last_saturday(deadline: Int, length: Int) -> Int {
 fn reason_for(job: Job, fault: Fault) -> Reason {
   claim is_reason(result, job, fault)
 
+  seconds = Trip.idle(job.tamper).including(fault).seconds(job.tamper)
   var reason = Reason.none_in_time
   for at, possession in job.possessions {
     invariant reason != :full
@@ -118,20 +119,18 @@ fn reason_for(job: Job, fault: Fault) -> Reason {
       == any earlier in job.possessions[..at] { fault.is_within(job.limits, earlier.closes) }
     invariant every earlier in job.possessions[..at] { not treats_alone(job, fault, earlier) }
 
-    idle = Shift.new(possession, job.tamper, job.limits)
-    if idle.can_take(fault) { return :full }
-    if idle.ends_in_time_for(fault) { reason = :too_short }
+    if not fault.is_within(job.limits, possession.closes) { continue }
+    if seconds <= possession.length().seconds() { return :full }
+    reason = :too_short
   }
 
   reason
 }
 
-// It's rounded up to what a job file can say, so that the planner can ask for just that.
 fn hours_for(job: Job, fault: Fault) -> Hundredths {
   claim result > 0 and are_least_hours(result, job, fault)
 
-  alone = Trip.idle(job.tamper).including(fault)
-  Hundredths.units(alone.seconds(job.tamper).ceil_div(hundredth_of_an_hour.seconds()))
+  Trip.idle(job.tamper).including(fault).hours(job.tamper)
 }
 
 fn weekend_for(job: Job, fault: Fault, hours: Hundredths) -> Weekend {

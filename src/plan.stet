@@ -1,7 +1,8 @@
-// Packs faults into possessions, the most urgent first.
+// Packs faults into possessions: the named ones where they belong, and then the most urgent first.
 import ./fault { Fault, are_apart, are_by_urgency, chosen_are_apart, most_urgent_first }
 import ./job { Job }
-import ./shift { Shift, cannot_make_room }
+import ./reserve { Reserved }
+import ./shift { Shift, are_for, cannot_make_room, times_booked }
 
 // Making room is a search, so it has a budget: the times that it may try a fault against a shift.
 // That's a few seconds of work, and only a line of hundreds of kilometres spends it all.
@@ -13,24 +14,12 @@ pub data Plan {
   unmet: List<Fault>,   // the most urgent first
 }
 
-spec fn times_booked(shifts: [Shift], fault: Fault) -> Int {
-  shifts.sum(shift => shift.faults.count_of(fault))
-}
-
-// Whether there's a shift for each of the job's possessions, with its tamper and its limits.
-spec fn are_for(shifts: [Shift], job: Job) -> Bool {
-  shifts.size == job.possessions.size and every at, shift in shifts {
-    shift.possession == job.possessions[at]
-      and shift.tamper == job.tamper
-      and identical(shift.limits, job.limits)
-  }
-}
-
 spec fn is_shut_out(shifts: [Shift], fault: Fault) -> Bool {
   every shift in shifts { not shift.has_room_for(fault) }
 }
 
-// Whether there'd be no room for it even if the less urgent faults were taken out.
+// Whether there'd be no room for it even if the less urgent faults that aren't named were taken
+// out.
 spec fn is_outranked(shifts: [Shift], fault: Fault) -> Bool {
   every shift in shifts { not shift.could_make_room_for(fault) }
 }
@@ -44,9 +33,17 @@ pub spec fn Plan.is_for(self, job: Job, faults: [Fault]) -> Bool {
     and every fault in @unmet { is_shut_out(@shifts, fault) and is_outranked(@shifts, fault) }
 }
 
-proof fn booked_is_counted(shifts: [Shift], at: Int, fault: Fault) {
-  require 0 <= at < shifts.size
-  claim shifts[at].faults.count_of(fault) <= times_booked(shifts, fault)
+// Whether it's a sound plan for the named faults and for those that have had their turn.
+spec fn Plan.is_so_far(self, job: Job, reserved: [Shift], done: [Fault]) -> Bool {
+  are_for(@shifts, job)
+    and every fault: Fault {
+      times_booked(@shifts, fault) + @unmet.count_of(fault)
+        == times_booked(reserved, fault) + done.count_of(fault)
+    }
+    and every shift in @shifts {
+      every fault in shift.movable() { done.has(fault) }
+    }
+    and every fault in @unmet { is_shut_out(@shifts, fault) and is_outranked(@shifts, fault) }
 }
 
 proof fn shifts_are_apart(shifts: [Shift], faults: [Fault]) {
@@ -63,40 +60,27 @@ proof fn shifts_are_apart(shifts: [Shift], faults: [Fault]) {
 }
 
 // Books the next of the faults in one of the shifts.
-fn Plan.book(edit self, job: Job, by_urgency: [Fault], next: Size, at: Size) {
-  proved require next < by_urgency.size and @is_for(job, by_urgency[..next])
+fn Plan.book(edit self, job: Job, reserved: [Shift], by_urgency: [Fault], next: Size, at: Size) {
+  proved require next < by_urgency.size and @is_so_far(job, reserved, by_urgency[..next])
   proved require at < @shifts.size and @shifts[at].has_room_for(by_urgency[next])
-  claim @is_for(job, by_urgency[..next + 1])
+  claim @is_so_far(job, reserved, by_urgency[..next + 1])
 
   @shifts[at].add(by_urgency[next])
 }
 
 // Lists the next of the faults as unmet.
-fn Plan.leave_out(edit self, job: Job, by_urgency: [Fault], next: Size) {
-  proved require next < by_urgency.size and @is_for(job, by_urgency[..next])
+fn Plan.leave_out(edit self, job: Job, reserved: [Shift], by_urgency: [Fault], next: Size) {
+  proved require next < by_urgency.size and @is_so_far(job, reserved, by_urgency[..next])
   proved require are_by_urgency(by_urgency, job.limits) and is_shut_out(@shifts, by_urgency[next])
-  claim @is_for(job, by_urgency[..next + 1])
+  claim @is_so_far(job, reserved, by_urgency[..next + 1])
 
-  // All that's booked so far is at least as urgent.
+  // All that's booked so far is named, or at least as urgent.
   fault = by_urgency[next]
-  prove every at, shift in @shifts { not shift.could_make_room_for(fault) } by {
-    prove every other in shift.faults { not other.is_less_urgent(fault, job.limits) } by {
-      booked_is_counted(@shifts, at, other)
-      count_of_identical(shift.faults, other)
-      count_of_identical(by_urgency[..next], other)
-    }
-
+  prove every shift in @shifts { not shift.could_make_room_for(fault) } by {
     cannot_make_room(shift, fault)
   }
 
   @unmet.push(fault)
-}
-
-fn idle_shifts(job: Job) -> List<Shift> {
-  claim are_for(result, job)
-  claim every fault: Fault { times_booked(result, fault) == 0 }
-
-  job.possessions.map(possession => Shift.new(possession, job.tamper, job.limits))
 }
 
 // How much further the tamper has to go out to take in this fault.
@@ -167,18 +151,20 @@ fn book_each(edit shifts: List<Shift>, job: Job, faults: [Fault]) -> List<Fault>
   left
 }
 
-// Looks for a way to book all of these faults from scratch. Taking them along the line gathers
-// neighbours into one shift, and any that are left over go first in the next try.
-fn repack(job: Job, faults: [Fault]) -> List<Shift>? {
+// Looks for a way to book all of these faults afresh, around the named ones. Taking them along the
+// line gathers neighbours into one shift, and any that are left over go first in the next try.
+fn repack(job: Job, reserved: [Shift], faults: [Fault]) -> List<Shift>? {
+  proved require are_for(reserved, job)
   claim if result is some(shifts) {
-    are_for(shifts, job)
-      and every fault: Fault { times_booked(shifts, fault) == faults.count_of(fault) }
+    are_for(shifts, job) and every fault: Fault {
+      times_booked(shifts, fault) == times_booked(reserved, fault) + faults.count_of(fault)
+    }
   }
 
   for direction in [1, -1] {
     var order = faults.sorted_by(fault => direction * fault.start)
     for _ in 0..tries_in_each_direction {
-      var shifts = idle_shifts(job)
+      var shifts = copy reserved
       left = book_each(edit shifts, job, order)
       if left.is_empty() { return shifts }
 
@@ -190,26 +176,26 @@ fn repack(job: Job, faults: [Fault]) -> List<Shift>? {
   none
 }
 
-// The index of each booked fault's shift, by the fault's number.
+// The index of each movable fault's shift, by the fault's number.
 type Places = Map<Int, Size>
 
 fn places_in(shifts: [Shift]) -> Places {
   var places = Places()
   for at, shift in shifts {
-    for fault in shift.faults { places[fault.number] = at }
+    for fault in shift.movable() { places[fault.number] = at }
   }
 
   places
 }
 
 // Looks for a booked fault that could go to another shift, and leave room for this one.
-fn move_one_aside(shifts: [Shift], fault: Fault, edit budget: Int) -> Places? {
+fn move_one_aside(reserved: [Shift], shifts: [Shift], fault: Fault, edit budget: Int) -> Places? {
   if budget <= 0 { return none }
 
   for at, shift in shifts {
-    if not shift.can_take_alone(fault) { continue }
+    if not reserved[at].can_take(fault) { continue }
     budget -= shift.faults.size
-    for moved in shift.faults {
+    for moved in shift.movable() {
       if not shift.can_take_instead(fault, moved) { continue }
       budget -= shifts.size
       for to, other in reverse shifts {
@@ -225,75 +211,108 @@ fn move_one_aside(shifts: [Shift], fault: Fault, edit budget: Int) -> Places? {
   none
 }
 
-// Looks for places for this fault and for all that are booked. Those may move, but none is dropped.
-fn make_room(job: Job, shifts: [Shift], fault: Fault, edit budget: Int) -> Places? {
-  if not shifts.any(shift => shift.can_take_alone(fault)) { return none }
-  if move_one_aside(shifts, fault, edit budget) is some(places) { return places }
+// Looks for places for this fault and for all that are booked. Those may move unless they're named,
+// but none is dropped.
+fn make_room(
+  job: Job,
+  reserved: [Shift],
+  shifts: [Shift],
+  fault: Fault,
+  edit budget: Int,
+) -> Places? {
+  proved require are_for(reserved, job)
+
+  if not reserved.any(shift => shift.can_take(fault)) { return none }
+  if move_one_aside(reserved, shifts, fault, edit budget) is some(places) { return places }
 
   cost = 2 * tries_in_each_direction * (shifts.sum(shift => shift.faults.size) + 1) * shifts.size
   if cost > budget { return none }
   budget -= cost
-  places_in(try repack(job, shifts.flat_map(shift => copy shift.faults) + [fault]))
+  places_in(try repack(job, reserved, shifts.flat_map(shift => copy shift.movable()) + [fault]))
 }
 
 // Books the faults afresh, each in its new place, and returns how many it has dealt with. The new
 // places may have opened up room for a fault that was left out earlier. If so, that one takes it,
 // and this stops there, since the less urgent ones have to be packed around it.
-fn rebook(job: Job, by_urgency: [Fault], places: Places, edit budget: Int) -> (Plan, Size) {
+fn rebook(
+  job: Job,
+  reserved: [Shift],
+  by_urgency: [Fault],
+  places: Places,
+  edit budget: Int,
+) -> (Plan, Size) {
+  proved require are_for(reserved, job) and every shift in reserved { shift.movable().is_empty() }
   proved require are_by_urgency(by_urgency, job.limits)
-  claim result.1 <= by_urgency.size and result.0.is_for(job, by_urgency[..result.1])
+  claim result.1 <= by_urgency.size and result.0.is_so_far(job, reserved, by_urgency[..result.1])
 
   budget -= by_urgency.size * job.possessions.size
-  var plan = Plan { shifts: idle_shifts(job), unmet: [] }
+  var plan = Plan { shifts: copy reserved, unmet: [] }
   for done, fault in by_urgency {
     if places.get(fault.number) is some(at) and plan.shifts[at].can_take(fault) {
-      plan.book(job, by_urgency, done, at)
+      plan.book(job, reserved, by_urgency, done, at)
     } else if cheapest_shift(plan.shifts, fault) is some(at) {
-      plan.book(job, by_urgency, done, at)
+      plan.book(job, reserved, by_urgency, done, at)
       return (plan, done + 1)
-    } else if move_one_aside(plan.shifts, fault, edit budget) is some(moved) {
-      return rebook(job, by_urgency[..done + 1], moved, edit budget)
+    } else if move_one_aside(reserved, plan.shifts, fault, edit budget) is some(moved) {
+      return rebook(job, reserved, by_urgency[..done + 1], moved, edit budget)
     } else {
-      plan.leave_out(job, by_urgency, done)
+      plan.leave_out(job, reserved, by_urgency, done)
     }
   }
 
   (plan, by_urgency.size)
 }
 
+// Fails if a possession can't treat the faults that it names.
 pub fn make(job: Job, faults: [Fault]) -> Plan uses nothing {
-  claim are_for(result.shifts, job)
+  claim if succeeds { are_for(result.shifts, job) }
+
+  // A fault that a possession names is treated in it.
+  claim if succeeds {
+    every at, possession in job.possessions {
+      every number in possession.named {
+        any fault in result.shifts[at].faults { fault.number == number }
+      }
+    }
+  }
 
   // No fault is lost, repeated or made up.
-  claim every fault: Fault {
-    times_booked(result.shifts, fault) + result.unmet.count_of(fault) == faults.count_of(fault)
+  claim if succeeds {
+    every fault: Fault {
+      times_booked(result.shifts, fault) + result.unmet.count_of(fault) == faults.count_of(fault)
+    }
   }
 
   // No fault is left out while a possession that ends in time has room for it.
-  claim every fault in result.unmet { is_shut_out(result.shifts, fault) }
+  claim if succeeds {
+    every fault in result.unmet { is_shut_out(result.shifts, fault) }
+  }
 
-  // Nor is one left out so that less urgent ones can have the room.
-  claim every fault in result.unmet { is_outranked(result.shifts, fault) }
+  // Nor is one left out so that less urgent ones can have the room, unless they're named.
+  claim if succeeds {
+    every fault in result.unmet { is_outranked(result.shifts, fault) }
+  }
 
-  claim if are_apart(faults) {
+  claim if succeeds and are_apart(faults) {
     every shift in result.shifts { are_apart(shift.faults) }
   }
 
-  by_urgency = most_urgent_first(faults, job.limits)
-  var plan = Plan { shifts: idle_shifts(job), unmet: [] }, done = 0, budget = search_budget
+  Reserved { shifts: reserved, others } = Reserved.of(job, faults)
+  by_urgency = most_urgent_first(others, job.limits)
+  var plan = Plan { shifts: copy reserved, unmet: [] }, done = 0, budget = search_budget
   while done < by_urgency.size {
     // The plan is always sound for the faults that have had their turn. Only a rebooking sets
     // `done` back, and the budget limits those.
-    invariant 0 <= done <= by_urgency.size and plan.is_for(job, by_urgency[..done])
+    invariant 0 <= done <= by_urgency.size and plan.is_so_far(job, reserved, by_urgency[..done])
 
     fault = by_urgency[done]
     if cheapest_shift(plan.shifts, fault) is some(at) {
-      plan.book(job, by_urgency, done, at)
+      plan.book(job, reserved, by_urgency, done, at)
       done += 1
-    } else if make_room(job, plan.shifts, fault, edit budget) is some(places) {
-      (plan, done) = rebook(job, by_urgency[..done + 1], places, edit budget)
+    } else if make_room(job, reserved, plan.shifts, fault, edit budget) is some(places) {
+      (plan, done) = rebook(job, reserved, by_urgency[..done + 1], places, edit budget)
     } else {
-      plan.leave_out(job, by_urgency, done)
+      plan.leave_out(job, reserved, by_urgency, done)
       done += 1
     }
   }

@@ -1,6 +1,6 @@
 import random
 import ./geometry { Measure }
-import ./job { Possession, Tamper, parse }
+import ./job { Invalid, Possession, Tamper, parse }
 import ./samples { fault_at, job_with, sample_tamper, survey_day, weekend }
 import ./survey
 
@@ -107,12 +107,16 @@ test "a plan for a generated line keeps the spec's rules, worked out afresh" (
   }
 }
 
-// Returns the unmet faults that a possession could take in place of its less urgent ones.
+// Returns the unmet faults that a possession could take in place of its less urgent ones, other
+// than those that it names.
 fn passed_over(job: Job, plan: Plan) -> List<Int> {
   rounding = 1e-9
   wronged = plan.unmet.filter(fault => plan.shifts.any(shift => {
     deadline = fault.deadline(job.limits)
-    kept = shift.faults.filter(other => other.deadline(job.limits) <= deadline)
+    kept = shift.faults.filter(other => {
+      other.deadline(job.limits) <= deadline or shift.possession.named.has(other.number)
+    })
+
     hours = shift.possession.length().float_seconds() / 3_600.0
     is_sound_at(job, fault, shift.possession.closes)
       and hours_to_tamp(job.tamper, kept + [fault]) <= hours - rounding
@@ -210,9 +214,10 @@ fn is_easily_done(job: Job, possession: Possession, faults: [Fault]) -> Bool {
     and hours_to_tamp(job.tamper, faults) <= hours - rounding
 }
 
-// Returns the unmet faults that would fit if one planned fault went to another possession.
+// Returns the unmet faults that would fit if one unnamed fault went to another possession.
 fn one_move_away(job: Job, plan: Plan) -> List<Int> {
   wronged = plan.unmet.filter(fault => plan.shifts.any(shift => shift.faults.any(moved => {
+    if shift.possession.named.has(moved.number) { return false }
     kept = shift.faults.filter(other => other != moved)
     is_easily_done(job, shift.possession, kept + [fault]) and plan.shifts.any(other => {
       other.possession != shift.possession
@@ -250,4 +255,50 @@ test "moving one fault aside never takes room from a more urgent one" (seed: u64
   (job, faults) = scattered_line(edit rng)
   expect passed_over(job, make(job, faults)) == []
   expect_none_dropped(job, faults)
+}
+
+fn weekend_for(named: [Int], week: Int, length: Duration) -> Possession {
+  Possession { ..weekend(week, length), named }
+}
+
+test "a named fault gets the only room, and the spare time goes to the most urgent that fits" {
+  faults = [
+    fault_at(0, 300, 60.0),
+    fault_at(300, 100, 40.0),
+    fault_at(400, 100, 30.0),
+    fault_at(500, 400, 20.0),
+  ]
+  expect outline(job_with([weekend_for([0], 0, 1h)]), faults) == ([[0, 400]], [500, 300])
+}
+
+test "a named fault isn't moved, even where that would meet another" {
+  faults = [fault_at(0, 400, 60.0), fault_at(500, 400, 10.0)]
+  expect outline(job_with([weekend(0, 1h), weekend(1, 1h)]), faults) == ([[500], [0]], [])
+  expect outline(job_with([weekend_for([0], 0, 1h), weekend(1, 1h)]), faults) == ([[0], []], [500])
+}
+
+test "a named fault may use every second of the hours, and of the time before its limit" {
+  fault = fault_at(4_750, 500, 5.5)  // It takes two hours, and is due at noon on Saturday.
+  expect outline(job_with([weekend_for([4_750], 0, each(2h, 12h - 1s))]), [fault])
+    == ([[4_750]], [])
+  expect make(job_with([weekend_for([4_750], 0, each(2h - 1s, 12h))]), [fault]) fails Invalid { .. }
+}
+
+test "named faults stay put, and the others are packed around them by the same rules" (seed: u64) {
+  var rng = random.new(seed)
+  var (job, faults) = scattered_line(edit rng)
+  var named = List.filled(job.possessions.size, List<Fault>())
+  for fault in faults {
+    at = rng.below(3 * named.size)
+    if at < named.size and is_easily_done(job, job.possessions[at], named[at] + [fault]) {
+      named[at].push(fault)
+      job.possessions[at].named.push(fault.number)
+    }
+  }
+
+  plan = make(job, faults)
+  for at, shift in plan.shifts { expect named[at].all(fault => shift.faults.has(fault)) }
+  listed = plan.shifts.flat_map(shift => copy shift.faults) + plan.unmet
+  expect listed.sorted_by(fault => fault.number) == faults
+  expect passed_over(job, plan) == [] and one_move_away(job, plan) == []
 }

@@ -4,7 +4,7 @@ part proofs/room, proofs/route
 
 import ./fault { Chainage, Fault, are_along_the_line, are_apart }
 import ./geometry { Limits }
-import ./job { Possession, Tamper }
+import ./job { Hundredths, Job, Possession, Tamper, hundredth_of_an_hour }
 
 // Whether tamping `work` metres, on a round trip between two chainages, takes at most `seconds`.
 // It's work / working speed + travel / travel speed <= hours, multiplied out so that nothing is
@@ -43,6 +43,15 @@ pub fn Trip.including(self, fault: Fault) -> Trip {
   Trip { work: @work + fault.length(), low: min(@low, fault.start), high: max(@high, fault.end) }
 }
 
+pub fn Trip.through(tamper: Tamper, faults: [Fault]) -> Trip {
+  claim result.work == total_length(faults)
+  claim result.low == lowest(tamper.depot, faults) and result.high == highest(tamper.depot, faults)
+
+  var trip = Trip.idle(tamper)
+  for fault in faults { trip = trip.including(fault) }
+  trip
+}
+
 pub fn Trip.span(self) -> Int { @high - @low }
 
 pub fn Trip.travel(self) -> Int { 2 * @span() - @work }
@@ -56,6 +65,22 @@ pub fn Trip.seconds(self, tamper: Tamper) -> Int {
   scaled.ceil_div(tamper.working_speed * tamper.travel_speed)
 }
 
+// It's rounded up to what a job file can say, so that the planner can ask for just that.
+pub fn Trip.hours(self, tamper: Tamper) -> Hundredths {
+  Hundredths.units(@seconds(tamper).ceil_div(hundredth_of_an_hour.seconds()))
+}
+
+// Whether one trip can treat all of these faults in that many seconds.
+pub spec fn can_treat_in(tamper: Tamper, faults: [Fault], seconds: Int) -> Bool {
+  (low, high) = (lowest(tamper.depot, faults), highest(tamper.depot, faults))
+  is_time_enough(tamper, total_length(faults), low, high, seconds)
+}
+
+pub spec fn are_named_by(faults: [Fault], possession: Possession) -> Bool {
+  faults.size == possession.named.size
+    and every at, number in possession.named { faults[at].number == number }
+}
+
 pub type Shift {
   pub readonly possession: Possession,
   pub readonly tamper: Tamper,
@@ -63,6 +88,10 @@ pub type Shift {
   pub readonly faults: List<Fault>,
   pub readonly trip: Trip,
 }
+  // It has every fault that its possession names, and those come first.
+  claim @possession.named.size <= @faults.size
+    and every at, number in @possession.named { @faults[at].number == number }
+
   // The possession ends before any measure of any of its faults reaches its limit.
   claim every fault in @faults { fault.is_within(@limits, @possession.closes) }
 
@@ -82,9 +111,29 @@ pub type Shift {
   claim @trip.low == @tamper.depot or any fault in @faults { fault.start == @trip.low }
   claim @trip.high == @tamper.depot or any fault in @faults { fault.end == @trip.high }
 
-pub fn Shift.new(possession: Possession, tamper: Tamper, limits: Limits) -> Shift {
-  Shift { possession, tamper, limits, faults: [], trip: Trip.idle(tamper) }
+pub spec fn times_booked(shifts: [Shift], fault: Fault) -> Int {
+  shifts.sum(shift => shift.faults.count_of(fault))
 }
+
+// Whether there's a shift for each of the job's possessions, with its tamper and its limits.
+pub spec fn are_for(shifts: [Shift], job: Job) -> Bool {
+  shifts.size == job.possessions.size and every at, shift in shifts {
+    shift.possession == job.possessions[at]
+      and shift.tamper == job.tamper
+      and identical(shift.limits, job.limits)
+  }
+}
+
+pub fn Shift.new(possession: Possession, tamper: Tamper, limits: Limits, named: [Fault]) -> Shift {
+  proved require are_named_by(named, possession)
+  proved require every fault in named { fault.is_within(limits, possession.closes) }
+  proved require can_treat_in(tamper, named, (possession.closes - possession.opens).seconds())
+
+  Shift { possession, tamper, limits, faults: named, trip: Trip.through(tamper, named) }
+}
+
+// The faults that its possession doesn't name.
+pub fn Shift.movable(self) -> [Fault] { @faults[@possession.named.size..] }
 
 pub fn Shift.seconds(self) -> Int { @trip.seconds(@tamper) }
 
@@ -103,9 +152,15 @@ pub spec fn Shift.has_room_for(self, fault: Fault) -> Bool {
     and is_time_enough(@tamper, work, low, high, (@possession.closes - @possession.opens).seconds())
 }
 
-// Whether it would have room if the faults that are less urgent than this one were taken out.
+// Whether `own` would keep its place if the shift had to make room for the fault.
+pub spec fn Shift.keeps(self, own: Fault, fault: Fault) -> Bool {
+  @possession.named.has(own.number) or not own.is_less_urgent(fault, @limits)
+}
+
+// Whether it would have room if the unnamed faults that are less urgent than this one were taken
+// out.
 pub spec fn Shift.could_make_room_for(self, fault: Fault) -> Bool {
-  kept = @faults.filter(other => not other.is_less_urgent(fault, @limits))
+  kept = @faults.filter(other => @keeps(other, fault))
   work = total_length(kept) + fault.end - fault.start
   low = min(lowest(@tamper.depot, kept), fault.start)
   high = max(highest(@tamper.depot, kept), fault.end)
@@ -117,11 +172,6 @@ pub fn Shift.can_take(self, fault: Fault) -> Bool {
   claim result == @has_room_for(fault)
 
   @ends_in_time_for(fault) and @seconds_with(fault) <= @possession.length().seconds()
-}
-
-// Whether it could take the fault if it had no others.
-pub fn Shift.can_take_alone(self, fault: Fault) -> Bool {
-  Shift.new(@possession, @tamper, @limits).can_take(fault)
 }
 
 // Whether it could take the fault in place of `leaving`, which is one of its own.

@@ -1,7 +1,7 @@
 import ./samples { fault_at, sample_limits, sample_tamper, weekend }
 
 fn shift_of(length: Duration, depot: Chainage = 0) -> Shift {
-  Shift.new(weekend(0, length), Tamper { ..sample_tamper, depot }, sample_limits)
+  Shift.new(weekend(0, length), Tamper { ..sample_tamper, depot }, sample_limits, [])
 }
 
 fn Shift.offer(edit self, fault: Fault) {

@@ -1,15 +1,12 @@
 // Lemmas about the room that a shift could make by giving up its less urgent faults.
 part of shift
 
-// A shift with no less urgent faults has nothing to give up.
+// A shift with no less urgent faults, apart from named ones, has nothing to give up.
 pub proof fn cannot_make_room(shift: Shift, fault: Fault) {
-  require every other in shift.faults { not other.is_less_urgent(fault, shift.limits) }
+  require every other in shift.faults { shift.keeps(other, fault) }
   claim shift.could_make_room_for(fault) == shift.has_room_for(fault)
 
-  prove identical(
-    shift.faults.filter(other => not other.is_less_urgent(fault, shift.limits)),
-    shift.faults,
-  )
+  prove identical(shift.faults.filter(other => shift.keeps(other, fault)), shift.faults)
 }
 
 proof fn more_takes_longer(
@@ -34,8 +31,8 @@ proof fn adding_makes_no_room(before: Shift, after: Shift, added: Fault, fault: 
   claim if after.could_make_room_for(fault) { before.could_make_room_for(fault) }
 
   depot = before.tamper.depot
-  kept = before.faults.filter(other => not other.is_less_urgent(fault, before.limits))
-  more = after.faults.filter(other => not other.is_less_urgent(fault, after.limits))
+  kept = before.faults.filter(other => before.keeps(other, fault))
+  more = after.faults.filter(other => after.keeps(other, fault))
   more_takes_longer(
     before.tamper,
     total_length(kept) + fault.end - fault.start,
