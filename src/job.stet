@@ -74,6 +74,9 @@ fn read_tamper(entry: TamperEntry, length: Chainage) -> Tamper {
   Tamper { working_speed: entry.working_m_per_hour, travel_speed, depot: entry.depot_m }
 }
 
+// When a possession that opens on this Saturday or Sunday has to be over.
+pub fn end_of_monday(date: Day) -> Moment { date.start_of_day() + 24h * (9 - date.weekday()) }
+
 fn read_possession(entry: WeekendEntry, surveyed: Date) -> Possession {
   // It opens on a Saturday or a Sunday, no earlier than the survey, and is over by Monday night.
   spec midnight = entry.date.start_of_day().micros()
@@ -96,8 +99,7 @@ fn read_possession(entry: WeekendEntry, surveyed: Date) -> Possession {
 
   opens = if entry.opens is some(time_of_day) { date.at(time_of_day) } else { date.start_of_day() }
   closes = opens + hundredth_of_an_hour * entry.hours.units
-  end_of_monday = date.start_of_day() + 24h * (9 - date.weekday())
-  if closes > end_of_monday {
+  if closes > end_of_monday(date) {
     fail Invalid { message: "the possession on {date} runs past the end of Monday" }
   }
 

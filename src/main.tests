@@ -265,3 +265,119 @@ test "`for` is in any order, and an empty one is the same as none" {
   expect report_for(short_job(entry.replace("1, 5", "")))
     == report_for(short_job(entry.replace(`, "for": [1, 5]`, "")))
 }
+
+test "the example ends with the weekends to ask for" {
+  expect report_for(example).ends_with("""
+    those in time are full
+
+    Weekends to ask for, ready to add to the job file
+    \{ "date": "2027-06-26", "hours": 1.92, "for": [43] }
+    \{ "date": "2027-07-17", "hours": 0.52, "for": [15] }
+    \{ "date": "2027-07-31", "hours": 3.46, "for": [12, 14, 49] }
+
+    """)
+}
+
+test "with no weekends, a fault that would hold up a more urgent one is asked for a week earlier" {
+  expect report_for(short_job("")) == """
+    Line
+    6,000 m surveyed on Mon 2027-01-04. 5 faults: 0 planned, 5 can't be met.
+
+    Can't be met (the hours are for that fault alone, from 00:00 on the day that's named)
+    Fault  From m  To m  Measure    Reaches its limit     Weekend needed         Hours  Why it isn't met
+       F4    4180  4249  twist      Fri 2027-01-08 05:34  Sat 2027-01-02 (past)   1.12  no possession ends in time
+       F2     412   570  alignment  Thu 2027-01-14 04:45  Sat 2027-01-09          1.63  no possession ends in time
+       F5    5488  5600  alignment  Sat 2027-01-30 03:24  Sat 2027-01-30          1.68  no possession ends in time
+       F3    1004  1212  alignment  Tue 2027-02-02 12:00  Sat 2027-01-30          2.20  no possession ends in time
+       F1       0    35  top        Wed 2027-02-03 16:29  Sat 2027-01-30          0.36  no possession ends in time
+
+    Weekends to ask for, ready to add to the job file
+    \{ "date": "2027-01-09", "hours": 1.63, "for": [2] }
+    \{ "date": "2027-01-23", "hours": 2.20, "for": [3] }
+    \{ "date": "2027-01-30", "hours": 2.03, "for": [1, 5] }
+    None found for: F4
+
+    """
+}
+
+test "with those weekends added, only the fault that none was found for is left" {
+  weekends = `
+    {"date": "2027-01-09", "hours": 1.63, "for": [2]},
+    {"date": "2027-01-23", "hours": 2.2, "for": [3]},
+    {"date": "2027-01-30", "hours": 2.03, "for": [1, 5]}
+    `
+  expect report_for(short_job(weekends)) == """
+    Line
+    6,000 m surveyed on Mon 2027-01-04. 5 faults: 4 planned, 1 can't be met.
+
+    Sat 2027-01-09 00:00 to Sat 2027-01-09 01:37: 1.63 of 1.63 h, 158 m tamped, 982 m travelled
+    Fault  From m  To m  Measure    Reaches its limit
+       F2     412   570  alignment  Thu 2027-01-14 04:45
+
+    Sat 2027-01-23 00:00 to Sat 2027-01-23 02:12: 2.20 of 2.20 h, 208 m tamped, 2,216 m travelled
+    Fault  From m  To m  Measure    Reaches its limit
+       F3    1004  1212  alignment  Tue 2027-02-02 12:00
+
+    Sat 2027-01-30 00:00 to Sat 2027-01-30 02:01: 2.03 of 2.03 h, 147 m tamped, 11,053 m travelled
+    Fault  From m  To m  Measure    Reaches its limit
+       F1       0    35  top        Wed 2027-02-03 16:29
+       F5    5488  5600  alignment  Sat 2027-01-30 03:24
+
+    Can't be met (the hours are for that fault alone, from 00:00 on the day that's named)
+    Fault  From m  To m  Measure  Reaches its limit     Weekend needed         Hours  Why it isn't met
+       F4    4180  4249  twist    Fri 2027-01-08 05:34  Sat 2027-01-02 (past)   1.12  no possession ends in time
+
+    Weekends to ask for, ready to add to the job file
+    None found for: F4
+
+    """
+}
+
+test "a weekend to ask for doesn't overlap one on offer" {
+  expect report_for(short_job(`{"date": "2027-01-30", "hours": 0.5}`)) == """
+    Line
+    6,000 m surveyed on Mon 2027-01-04. 5 faults: 1 planned, 4 can't be met.
+
+    Sat 2027-01-30 00:00 to Sat 2027-01-30 00:30: 0.36 of 0.50 h, 35 m tamped, 35 m travelled
+    Fault  From m  To m  Measure  Reaches its limit
+       F1       0    35  top      Wed 2027-02-03 16:29
+
+    Can't be met (the hours are for that fault alone, from 00:00 on the day that's named)
+    Fault  From m  To m  Measure    Reaches its limit     Weekend needed         Hours  Why it isn't met
+       F4    4180  4249  twist      Fri 2027-01-08 05:34  Sat 2027-01-02 (past)   1.12  no possession ends in time
+       F2     412   570  alignment  Thu 2027-01-14 04:45  Sat 2027-01-09          1.63  no possession ends in time
+       F5    5488  5600  alignment  Sat 2027-01-30 03:24  Sat 2027-01-30          1.68  those in time are too short
+       F3    1004  1212  alignment  Tue 2027-02-02 12:00  Sat 2027-01-30          2.20  those in time are too short
+
+    Weekends to ask for, ready to add to the job file
+    \{ "date": "2027-01-09", "hours": 1.63, "for": [2] }
+    \{ "date": "2027-01-23", "hours": 3.75, "for": [3, 5] }
+    None found for: F4
+
+    """
+}
+
+test "a named possession's spare time is offered, and its weekend can be asked for again" {
+  expect report_for(short_job(`{"date": "2027-01-09", "opens": "22:00", "hours": 2.6, "for": [3]}`))
+    == """
+      Line
+      6,000 m surveyed on Mon 2027-01-04. 5 faults: 2 planned, 3 can't be met.
+
+      Sat 2027-01-09 22:00 to Sun 2027-01-10 00:36: 2.54 of 2.60 h, 243 m tamped, 2,181 m travelled
+      Fault  From m  To m  Measure    Reaches its limit
+         F1       0    35  top        Wed 2027-02-03 16:29
+         F3    1004  1212  alignment  Tue 2027-02-02 12:00
+
+      Can't be met (the hours are for that fault alone, from 00:00 on the day that's named)
+      Fault  From m  To m  Measure    Reaches its limit     Weekend needed         Hours  Why it isn't met
+         F4    4180  4249  twist      Fri 2027-01-08 05:34  Sat 2027-01-02 (past)   1.12  no possession ends in time
+         F2     412   570  alignment  Thu 2027-01-14 04:45  Sat 2027-01-09          1.63  those in time are full
+         F5    5488  5600  alignment  Sat 2027-01-30 03:24  Sat 2027-01-30          1.68  those in time are full
+
+      Weekends to ask for, ready to add to the job file
+      \{ "date": "2027-01-09", "hours": 1.63, "for": [2] }
+      \{ "date": "2027-01-30", "hours": 1.68, "for": [5] }
+      None found for: F4
+
+      """
+}

@@ -1,10 +1,12 @@
-// The plan as text: a table for each possession, and one of the faults that can't be met.
+// The plan as text: a table for each possession, one of the faults that can't be met, and the
+// weekends to ask for.
 import printf
 import unicode { Align }
 import ./fault { Fault, are_apart }
 import ./job { Hundredths, Job }
 import ./need { Need }
 import ./plan { Plan }
+import ./request { Request, Requests }
 import ./shift { Shift }
 import ./wording
 
@@ -55,11 +57,34 @@ fn unmet_section(job: Job, unmet: [Fault]) -> Text {
   "Can't be met (the hours are for that fault alone, from 00:00 on the day that's named)\n{unicode.format_table(rows, alignments)}"
 }
 
+fn numbers_of(faults: [Fault]) -> List<Int> { faults.map(fault => fault.number).sorted() }
+
+// An entry for a job file's weekends.
+fn request_line(request: Request) -> Text {
+  numbers = numbers_of(request.faults).map(number => "{number}").join(", ")
+  "\{ \"date\": \"{request.date}\", \"hours\": {request.hours}, \"for\": [{numbers}] }\n"
+}
+
+fn request_section(requests: Requests) -> Text {
+  var text = "Weekends to ask for, ready to add to the job file\n"
+  for request in requests.weekends { text.add(request_line(request)) }
+  if not requests.none_found.is_empty() {
+    names = numbers_of(requests.none_found).map(number => "F{number}")
+    text.add("None found for: {names.join(", ")}\n")
+  }
+
+  text
+}
+
 pub fn write(job: Job, plan: Plan) -> Text uses nothing {
   proved require every shift in plan.shifts { are_apart(shift.faults) }
 
   var text = "{printf.replace_control_chars(job.name)}\n{wording.summary(job, plan)}\n"
   for shift in plan.shifts { text.add("\n{shift_section(job, shift)}") }
-  if not plan.unmet.is_empty() { text.add("\n{unmet_section(job, plan.unmet)}") }
+  if not plan.unmet.is_empty() {
+    text.add("\n{unmet_section(job, plan.unmet)}")
+    text.add("\n{request_section(Requests.of(job, plan.unmet))}")
+  }
+
   text
 }

@@ -25,6 +25,10 @@ test "the report lists each possession's faults along the line, and then the unm
     F7000    7000  7100  twist    Wed 2027-01-06 00:00  Sat 2027-01-02 (past)   1.61  no possession ends in time
     F6000    6000  6500  twist    Sun 2027-01-24 00:00  Sat 2027-01-23          2.25  those in time are full
 
+    Weekends to ask for, ready to add to the job file
+    \{ "date": "2027-01-23", "hours": 2.25, "for": [6000] }
+    None found for: F7000
+
     """
 }
 

@@ -23,7 +23,7 @@ with open("job.json", "w") as file:
 
 command = [os.environ["PROGRAM"], "job.json", "--svg", "plan.svg"]
 report = subprocess.run(command, check=True, stdout=subprocess.PIPE, text=True, timeout=120).stdout
-summary, *shifts, unmet = report.split("\n\n")
+summary, *shifts, unmet, requests = report.split("\n\n")
 
 
 def times(text):
