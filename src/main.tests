@@ -381,3 +381,28 @@ test "a named possession's spare time is offered, and its weekend can be asked f
 
       """
 }
+
+// Returns the numbers that follow the last colon of a line of the weekends to ask for.
+fn numbers_in(line: Str) -> List<Int> {
+  list = line.cut_last(':').1 else panic("it has a colon")
+  list.words().filter_map(word => word.trim_chars(ascii_set("[F,]")).to_int())
+}
+
+test "each unmet fault is in one line, and any of the lines meet their faults" (seed: u64) {
+  var rng = random.new(seed)
+  job_text = drawn_job(edit rng)
+  printed = report_for(job_text)
+  lines = (printed.cut_text("ready to add to the job file\n").1 else "").lines()
+  unmet = planned(job_text).1.unmet
+  expect lines.flat_map(line => numbers_in(line)).sorted()
+    == unmet.map(fault => fault.number).sorted()
+
+  entries: List<Text> = lines.filter(line => line.starts_with("\{")).map(line => copy line)
+  for won in [entries, entries.filter(_ => rng.below(2) == 0)] {
+    replanned = report_for(with_weekends(job_text, won))
+    for entry in won {
+      date = entry.split('"').get(3) else panic("its date comes first")
+      for number in numbers_in(entry) { expect is_treated_on(replanned, date, number) }
+    }
+  }
+}

@@ -1,3 +1,4 @@
+import random
 import ./job { Possession, Tamper }
 import ./samples { fault_at, job_with, survey_day, weekend }
 
@@ -67,4 +68,72 @@ test "a fault whose weekend is marked is no candidate" {
   surveyed = (Date.parse("2999-12-23") else panic("that's a date")).start_of_day()
   expect outline(Job { ..job_with([]), surveyed }, [Fault { ..near_fault(13.0), surveyed }])
     == ([], [0])
+}
+
+// Follows the tamper leg by leg, and returns the hundredths of an hour that it takes.
+fn hundredths_to_tamp(tamper: Tamper, faults: [Fault]) -> Int {
+  var position = Int(tamper.depot), work = 0, travel = 0
+  for fault in faults.sorted_by(fault => fault.start) {
+    travel += (fault.start - position).abs()
+    work += fault.end - fault.start
+    position = fault.end
+  }
+
+  travel += (position - tamper.depot).abs()
+  (100 * (work * tamper.travel_speed + travel * tamper.working_speed)).ceil_div(
+    tamper.working_speed * tamper.travel_speed
+  )
+}
+
+// The rule in the owner's words, a weekend at a time, from one that's after every deadline.
+fn model_outline(job: Job, unmet: [Fault]) -> (List<Text>, List<Int>) {
+  var lines = List<Text>(), carried = List<Fault>(), placed = List<Fault>()
+  var saturday = weekend(20, 1h).opens
+  while saturday + 24h >= job.surveyed {
+    opens = if saturday + 24h == job.surveyed { job.surveyed } else { saturday }
+    candidates = unmet.filter(fault => {
+      Need.of(job, fault).weekend == :open(time.date(opens)) or carried.has(fault)
+    })
+
+    var joined = List<Fault>()
+    carried = []
+    for candidate in candidates {
+      faults = joined + [candidate]
+      closes = opens + 36s * hundredths_to_tamp(job.tamper, faults)
+      can_join = faults.all(fault => closes < fault.deadline(job.limits))
+        and closes <= saturday + 72h
+        and not job.possessions.any(other => other.opens < closes and opens < other.closes)
+      if can_join { joined.push(candidate) } else { carried.push(candidate) }
+    }
+
+    if not joined.is_empty() {
+      hours = Hundredths.units(hundredths_to_tamp(job.tamper, joined))
+      lines.insert(0, "{time.date(opens)} {hours} {joined.map(fault => fault.number)}")
+    }
+
+    placed.append(joined)
+    saturday -= 168h
+  }
+
+  (lines, unmet.filter(fault => not placed.has(fault)).map(fault => fault.number))
+}
+
+test "the requests are those that working back from the latest weekend gives" (seed: u64) {
+  var rng = random.new(seed)
+  var job = Job { ..job_with([]), surveyed: survey_day + 24h * rng.below(7) }
+  job.tamper = Tamper { working_speed: 5 + rng.below(60), travel_speed: 5_000, depot: 4_000 }
+  for week in 0..6 {
+    opens = weekend(week, 1h).opens + 6h * rng.below(8)
+    if opens >= job.surveyed and rng.below(2) == 0 {
+      job.possessions.push(Possession { opens, closes: opens + 6h })
+    }
+  }
+
+  faults = List.filled_by(20, at => Fault {
+    ..fault_at(600 * at, 20 + rng.below(500), F64(rng.below(200)) / 4.0),
+    surveyed: job.surveyed,
+  })
+
+  unmet = faults.sorted_by(fault => fault.deadline(job.limits))
+  expect outline(job, unmet) == model_outline(job, unmet)
 }

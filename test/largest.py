@@ -12,17 +12,23 @@ from xml.etree import ElementTree
 
 LENGTH, DEPOT, WORKING, TRAVEL, HOURS = 10_000_000, 5_000_000, 900, 250_000, 48
 saturdays = [datetime.date(2027, 1, 9) + datetime.timedelta(weeks=n) for n in range(520)]
-with open("job.json", "w") as file:
-    json.dump({
-        "length_m": LENGTH,
-        "surveyed": "2027-01-04",
-        "tamper": {"working_m_per_hour": WORKING, "travel_km_per_hour": TRAVEL // 1000, "depot_m": DEPOT},
-        "limits_mm": {"top": 20, "alignment": 16, "cant": 14, "twist": 12},
-        "weekends": [{"date": str(day), "hours": HOURS} for day in saturdays],
-    }, file)
+weekends = [{"date": str(day), "hours": HOURS} for day in saturdays]
 
-command = [os.environ["PROGRAM"], "job.json", "--svg", "plan.svg"]
-report = subprocess.run(command, check=True, stdout=subprocess.PIPE, text=True, timeout=120).stdout
+
+def run(weekends, *options):
+    with open("job.json", "w") as file:
+        json.dump({
+            "length_m": LENGTH,
+            "surveyed": "2027-01-04",
+            "tamper": {"working_m_per_hour": WORKING, "travel_km_per_hour": TRAVEL // 1000, "depot_m": DEPOT},
+            "limits_mm": {"top": 20, "alignment": 16, "cant": 14, "twist": 12},
+            "weekends": weekends,
+        }, file)
+    command = [os.environ["PROGRAM"], "job.json", *options]
+    return subprocess.run(command, check=True, stdout=subprocess.PIPE, text=True, timeout=120).stdout
+
+
+report = run(weekends, "--svg", "plan.svg")
 summary, *shifts, unmet, requests = report.split("\n\n")
 
 
@@ -95,3 +101,24 @@ drawn = [(int(match[1]), title.text) for title in titles if (match := re.match(r
 assert [number for number, _ in drawn] == sorted(numbers)
 for number, title in drawn:
     assert title.endswith(outcomes[number]), title
+
+# Every Saturday morning is on offer already, so there's nothing to ask for.
+names = ", ".join(f"F{number}" for number in sorted(numbers[planned:]))
+assert requests.splitlines()[1:] == [f"None found for: {names}"]
+
+# With every other weekend on offer there is, and those that are asked for meet their faults.
+*_, unmet, requests = run(weekends[::2]).split("\n\n")
+_, *lines, none_found = requests.splitlines()
+won = [json.loads(line) for line in lines]
+named = [number for weekend in won for number in weekend["for"]]
+left = [int(number) for number in re.findall(r"F(\d+)", none_found)]
+assert len(won) > 10 and sorted(named + left) == sorted(number for number, *_ in faults(unmet))
+
+sections = run(weekends[::2] + won).split("\n\n")
+by_date = {section.split()[1]: section for section in sections if section.startswith("Sat ")}
+for weekend in won:
+    shift = by_date[weekend["date"]]
+    rows = [row for row in faults(shift) if row[0] in weekend["for"]]
+    assert [number for number, *_ in rows] == weekend["for"], weekend
+    assert all(times(shift)[1] <= deadline for *_, deadline, _ in rows), weekend
+    assert hundredths(*metres(row[1:3] for row in rows)) == round(100 * weekend["hours"]), weekend
