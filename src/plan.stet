@@ -41,7 +41,9 @@ spec fn Plan.is_so_far(self, job: Job, reserved: [Shift], done: [Fault]) -> Bool
         == times_booked(reserved, fault) + done.count_of(fault)
     }
     and every shift in @shifts {
-      every fault in shift.movable() { done.has(fault) }
+      every fault in shift.movable() {
+        any other in done { identical(other, fault) }
+      }
     }
     and every fault in @unmet { is_shut_out(@shifts, fault) and is_outranked(@shifts, fault) }
 }
@@ -77,6 +79,8 @@ fn Plan.leave_out(edit self, job: Job, reserved: [Shift], by_urgency: [Fault], n
   // All that's booked so far is named, or at least as urgent.
   fault = by_urgency[next]
   prove every shift in @shifts { not shift.could_make_room_for(fault) } by {
+    prove every other in shift.movable() { not other.is_less_urgent(fault, job.limits) }
+
     cannot_make_room(shift, fault)
   }
 
@@ -265,6 +269,7 @@ fn rebook(
 
 // Fails if a possession can't treat the faults that it names.
 pub fn make(job: Job, faults: [Fault]) -> Plan uses nothing {
+  claim if job.possessions.all(possession => possession.named.is_empty()) { succeeds }
   claim if succeeds { are_for(result.shifts, job) }
 
   // A fault that a possession names is treated in it.

@@ -2,7 +2,7 @@
 import time
 import ./fault { Fault }
 import ./job { Invalid, Job, Possession }
-import ./shift { Shift, Trip, are_for, are_named_by, times_booked }
+import ./shift { Shift, Trip, are_for, are_named_by, can_treat_in, times_booked }
 import ./wording
 
 pub data Reserved {
@@ -12,6 +12,7 @@ pub data Reserved {
 
 // Takes the faults that the possession names out of `others`, which is what's left of `faults`.
 fn take_named(possession: Possession, faults: [Fault], edit others: List<Fault>) -> List<Fault> {
+  claim if possession.named.is_empty() { succeeds }
   claim if succeeds { are_named_by(result, possession) }
   claim if succeeds {
     every fault: Fault {
@@ -35,6 +36,9 @@ fn take_named(possession: Possession, faults: [Fault], edit others: List<Fault>)
 
 fn shift_for(job: Job, possession: Possession, named: [Fault]) -> Shift {
   proved require are_named_by(named, possession)
+  claim succeeds
+    == (every fault in named { fault.is_within(job.limits, possession.closes) }
+      and can_treat_in(job.tamper, named, (possession.closes - possession.opens).seconds()))
 
   date = time.date(possession.opens)
   if named.first_where(fault => not fault.is_within(job.limits, possession.closes)) is some(late) {
@@ -55,6 +59,7 @@ fn shift_for(job: Job, possession: Possession, named: [Fault]) -> Shift {
 }
 
 pub fn Reserved.of(job: Job, faults: [Fault]) -> Reserved {
+  claim if job.possessions.all(possession => possession.named.is_empty()) { succeeds }
   claim if succeeds { are_for(result.shifts, job) }
   claim if succeeds {
     every shift in result.shifts { shift.movable().is_empty() }
