@@ -1,9 +1,9 @@
 // The weekends to ask for, so that the faults which the plan can't meet would be met.
 import time { Date }
 import ./fault { Fault }
-import ./job { Day, Hundredths, Job, end_of_monday, hundredth_of_an_hour }
+import ./job { Day, Hundredths, Job, can_ask_for, end_of_monday, hundredth_of_an_hour }
 import ./need { Need }
-import ./shift { Trip }
+import ./shift { Trip, can_treat_in, highest, lowest, total_length }
 
 // A possession from 00:00 on its date, for these faults.
 pub type Request {
@@ -19,8 +19,49 @@ pub data Requests {
   none_found: List<Fault>,
 }
 
+// Whether the job would take this weekend, and treat its faults, in no fewer hours.
+spec fn Request.is_sound(self, job: Job) -> Bool {
+  opens = @date.start_of_day()
+  closes = opens + 36s * @hours.units
+  can_ask_for(@date, @hours, time.date(job.surveyed))
+    and every other in job.possessions { closes <= other.opens or other.closes <= opens }
+    and every fault in @faults { fault.is_within(job.limits, closes) }
+    and can_treat_in(job.tamper, @faults, 36 * @hours.units)
+    and not can_treat_in(job.tamper, @faults, 36 * (@hours.units - 1))
+}
+
+// Whether its private fields are right, and it's sound once it has a fault.
+spec fn Request.is_for(self, job: Job) -> Bool {
+  @date.weekday() >= 6
+    and @date >= time.date(job.surveyed)
+    and @free_until <= end_of_monday(@date)
+    and every other in job.possessions {
+      @free_until <= other.opens or other.closes <= @date.start_of_day()
+    }
+    and @trip.work == total_length(@faults)
+    and @trip.low == lowest(job.tamper.depot, @faults)
+    and @trip.high == highest(job.tamper.depot, @faults)
+    and (@faults.is_empty() or @is_sound(job))
+}
+
+// Whether each is on a later weekend than those before it, so that none can overlap another.
+spec fn are_weekends_apart(requests: [Request]) -> Bool {
+  every later in 0..requests.size {
+    every at in 0..later {
+      end_of_monday(requests[at].date) < requests[later].date.start_of_day()
+    }
+  }
+}
+
+spec fn times_requested(requests: [Request], fault: Fault) -> Int {
+  requests.sum(request => request.faults.count_of(fault))
+}
+
 // Returns a request with no faults yet.
 fn Request.new(job: Job, date: Day) -> Request {
+  proved require date.weekday() >= 6 and date >= time.date(job.surveyed)
+  claim result.is_for(job) and result.date == date and result.faults.is_empty()
+
   var free_until = end_of_monday(date)
   for possession in job.possessions {
     if possession.closes > date.start_of_day() { free_until = min(free_until, possession.opens) }
@@ -38,6 +79,9 @@ fn Request.can_take(self, job: Job, fault: Fault) -> Bool {
 }
 
 fn Request.add(edit self, job: Job, fault: Fault) {
+  proved require @is_for(job) and @can_take(job, fault)
+  claim @is_for(job) and @date == old @date and identical(@faults, old @faults + [fault])
+
   @trip = @trip.including(fault)
   @hours = @trip.hours(job.tamper)
   @faults.push(fault)
@@ -45,9 +89,16 @@ fn Request.add(edit self, job: Job, fault: Fault) {
 
 // Returns an empty request for each weekend from the survey until `last`.
 fn weekends_until(job: Job, last: Date) -> List<Request> {
+  claim every request in result { request.is_for(job) and request.faults.is_empty() }
+  claim are_weekends_apart(result)
+
   surveyed = time.date(job.surveyed)
   var weekends = List<Request>()
-  for date in surveyed.through(last) {
+  for at, date in surveyed.through(last) {
+    invariant every request in weekends { request.is_for(job) and request.faults.is_empty() }
+    invariant every request in weekends { request.date.day_number() < surveyed.day_number() + at }
+    invariant are_weekends_apart(weekends)
+
     is_first_day = date.weekday() == 6 or date.weekday() == 7 and date == surveyed
     if is_first_day and Day.of(date) is some(day) { weekends.push(Request.new(job, day)) }
   }
@@ -59,17 +110,36 @@ fn needed_day(job: Job, fault: Fault) -> Date? {
   if Need.of(job, fault).weekend is :open(date) { date } else { none }
 }
 
+fn last_with_room(weekends: [Request], job: Job, fault: Fault, needed: Date) -> Size? {
+  claim if result is some(at) { at < weekends.size and weekends[at].can_take(job, fault) }
+
+  weekends.find_last_where(request => request.date <= needed and request.can_take(job, fault))
+}
+
 // `unmet` has the most urgent first. Whether a fault joins a weekend depends only on the more
 // urgent ones there, so each can be carried all the way back before the next has its turn.
 pub fn Requests.of(job: Job, unmet: [Fault]) -> Requests {
+  // The job would take any or all of the weekends, and each could treat its faults.
+  claim every request in result.weekends { request.is_sound(job) }
+  claim are_weekends_apart(result.weekends)
+
+  // Each unmet fault is in just one of them, or else none was found for it.
+  claim every fault: Fault {
+    times_requested(result.weekends, fault) + result.none_found.count_of(fault)
+      == unmet.count_of(fault)
+  }
+
   needs = unmet.map(fault => needed_day(job, fault))
   last = needs.filter_map(need => need).max() else time.date(job.surveyed)
   var weekends = weekends_until(job, last), none_found = List<Fault>()
   for turn, fault in unmet {
-    if needs[turn] is some(day)
-        and weekends.find_last_where(
-          request => request.date <= day and request.can_take(job, fault)
-        ) is some(at) {
+    invariant every request in weekends { request.is_for(job) }
+    invariant are_weekends_apart(weekends)
+    invariant every other: Fault {
+      times_requested(weekends, other) + none_found.count_of(other) == unmet[..turn].count_of(other)
+    }
+
+    if needs[turn] is some(day) and last_with_room(weekends, job, fault, day) is some(at) {
       weekends[at].add(job, fault)
     } else {
       none_found.push(fault)
