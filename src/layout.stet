@@ -1,5 +1,6 @@
 // Where things go in the picture. Chainage runs across it, and time runs down its chart.
 import time
+import ./fault { Fault }
 import ./job { Job }
 
 pub const left = 150.0
@@ -11,6 +12,7 @@ pub const weekend_room = 22.0
 const tick_room = 70.0
 const smallest_plot_width = 900.0
 const smallest_chart_height = 420.0
+const week = 168h
 const days_between_weekends = 4.0  // from the end of Monday until Saturday
 
 // The chart has a margin above and below it, for times that are off its ends.
@@ -24,9 +26,16 @@ pub type Layout {
   length: Int,
 }
 
-// The chart runs from the survey until eight weeks after the last possession.
-pub fn Layout.new(job: Job, fault_count: Int) -> Layout {
-  end = (job.possessions.last()?.closes else job.surveyed) + 24h * 56
+// The chart runs on to the last unmet fault's deadline, but ends from 8 to 26 weeks after the last
+// possession.
+fn chart_end(job: Job, unmet: [Fault]) -> Moment {
+  closes = job.possessions.last()?.closes else job.surveyed
+  last_deadline = unmet.map(fault => fault.deadline(job.limits)).max() else closes
+  min(max(last_deadline, closes + 8 * week), closes + 26 * week)
+}
+
+pub fn Layout.new(job: Job, fault_count: Int, unmet: [Fault] = []) -> Layout {
+  end = chart_end(job, unmet)
   days = (end - job.surveyed).float_seconds() / 86_400.0
 
   // One weekend's labels fit in the gap before the next, so they never push that one's along.

@@ -1,4 +1,4 @@
-import ./samples { job_with, survey_day, weekend }
+import ./samples { fault_at, job_with, survey_day, weekend }
 
 test "the line fills the plot, which widens for many faults" {
   layout = Layout.new(job_with([]), 10)
@@ -13,6 +13,20 @@ test "time runs down the chart, and what's off its ends goes in the margins" {
   expect layout.y(survey_day - 1s) == chart_top - 11.0
   expect layout.y(layout.end + 10_000h) == layout.chart_bottom + 11.0
   expect layout.months().map(month => "{month}") == ["2027-02", "2027-03"]
+}
+
+// Returns the days that the chart covers, when unmet faults are due after these days.
+fn days_charted(job: Job, deadlines: [F64]) -> F64 {
+  layout = Layout.new(job, deadlines.size, deadlines.map(days => fault_at(0, 50, days)))
+  (layout.end - layout.start).float_seconds() / 86_400.0
+}
+
+test "the chart runs on to the last unmet deadline, from 8 to 26 weeks past the last possession" {
+  job = job_with([weekend(0, 1h), weekend(1, 48h)])  // The last closes after 14 days.
+  expect days_charted(job, []) == 70.0 and days_charted(job, [-3.0, 69.0]) == 70.0
+  expect days_charted(job, [100.0, 71.0]) == 100.0
+  expect days_charted(job, [100.0, 197.0]) == 196.0
+  expect days_charted(job_with([]), []) == 56.0 and days_charted(job_with([]), [300.0]) == 182.0
 }
 
 test "ticks are round numbers, on a line of any length" {

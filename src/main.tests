@@ -55,6 +55,13 @@ test "--svg saves the picture, the same each time, and the report is still print
   })
 }
 
+test "the example's chart runs on to F49's deadline" with scenarios {
+  with_job(example, () => {
+    expect run_command("job.json --svg a.svg").exit_code == 0
+    expect read_file("a.svg")?.contains(">after 2027-08-05<") == true
+  })
+}
+
 test "the picture never replaces the job, and one that can't be saved gives 3" with scenarios {
   with_job(example, () => {
     expect run_command("job.json --svg ./job.json")

@@ -224,7 +224,7 @@ fn unmet_list(job: Job, unmet: [Fault], top: F64) -> Html {
 
 pub fn draw(job: Job, plan: Plan) -> Text uses nothing {
   entries = entries_along_the_line(plan)
-  layout = Layout.new(job, entries.size)
+  layout = Layout.new(job, entries.size, plan.unmet)
   picture = Picture { job, layout }
   var parts: List<Html> = [
     label("title", 30.0, 34.0, job.name),
