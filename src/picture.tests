@@ -115,3 +115,23 @@ test "every date is written within two days of its band" (seed: u64) {
   expect drifts.size == job.possessions.size
   for drift in drifts { expect drift.abs() < two_days }
 }
+
+// Returns an attribute of the first shape in the text that has it.
+fn attribute(shapes: Str, name: Str) -> F64 {
+  after = shapes.cut_text(" {name}='").1 else panic("it has one")
+  after.cut('\'').0.to_float() else panic("that's a number")
+}
+
+// Returns the `y` of the middle of an unmet fault's ring, and of its cross.
+fn marks_of(group: Str) -> (F64, F64) {
+  marks = group.cut_text("<circle").1 else panic("it has a ring")
+  (attribute(marks, "cy"), (attribute(marks, "y1") + attribute(marks, "y2")) / 2.0)
+}
+
+// With their strokes, a ring and a cross each reach about five pixels from their middles.
+const clear_gap = 10.0
+
+test "a fault that's due on the Saturday that it needs has its ring clear of its cross" {
+  (ring_y, cross_y) = marks_of(group_for(drawn(one_weekend, [fault_at(9_900, 200, 5.5)]), 9_900))
+  expect cross_y - ring_y > clear_gap and cross_y == 383.0
+}
