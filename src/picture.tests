@@ -135,3 +135,47 @@ test "a fault that's due on the Saturday that it needs has its ring clear of its
   (ring_y, cross_y) = marks_of(group_for(drawn(one_weekend, [fault_at(9_900, 200, 5.5)]), 9_900))
   expect cross_y - ring_y > clear_gap and cross_y == 383.0
 }
+
+type Part = top_margin | chart | bottom_margin
+
+// A mark that's in a margin is wholly inside it.
+fn part_at(layout: Layout, y: F64) -> Part? {
+  if chart_top <= y <= layout.chart_bottom { return :chart }
+  if chart_top - overflow_height + 5.0 <= y <= chart_top - 5.0 { return :top_margin }
+  if 5.0 <= y - layout.chart_bottom <= overflow_height - 5.0 { :bottom_margin } else { none }
+}
+
+fn part_for(layout: Layout, moment: Moment) -> Part {
+  if moment < layout.start {
+    :top_margin
+  } else if moment > layout.end {
+    :bottom_margin
+  } else {
+    :chart
+  }
+}
+
+test "every ring is clear of its cross, and each is by its own time" (seed: u64) {
+  var rng = random.new(seed)
+  surveyed = survey_day + 24h * rng.below(7)
+  possessions = List.filled_by(rng.below(3), at => weekend(1 + 4 * at, 1s))
+  job = Job { ..job_with(possessions), surveyed }
+
+  // They're due about the survey, about the chart's latest end, or anywhere between.
+  faults = List.filled_by(20, at => {
+    days = F64([rng.below(60) - 30, 700 + rng.below(220), rng.below(700)][rng.below(3)]) / 4.0
+    Fault { ..fault_at(900 * at, 50, days), surveyed }
+  })
+
+  (svg, layout) = (drawn(job, faults), Layout.new(job, faults.size, faults))
+  for fault in faults {
+    date = Need.of(job, fault).weekend.date() else panic("these faults are short")
+    (needed, deadline) = (date.start_of_day(), fault.deadline(job.limits))
+    (ring_y, cross_y) = marks_of(group_for(svg, fault.number))
+    expect cross_y - ring_y > clear_gap
+    for (y, moment) in [(ring_y, needed), (cross_y, deadline)] {
+      expect part_at(layout, y) == part_for(layout, moment)
+      expect (y - layout.y(moment)).abs() < 12.0
+    }
+  }
+}
