@@ -9,6 +9,7 @@ pub const chart_top = 350.0
 // A label needs this much room, and the picture grows until every label has it.
 pub const label_room = 13.0
 pub const weekend_room = 22.0
+const mark_room = 11.0  // from the middle of a ring to the middle of its cross
 const tick_room = 70.0
 const smallest_plot_width = 900.0
 const smallest_chart_height = 420.0
@@ -61,6 +62,17 @@ pub fn Layout.y(self, moment: Moment) -> F64 {
 
   share = (moment - @start).float_seconds() / (@end - @start).float_seconds()
   chart_top + (@chart_bottom - chart_top) * share
+}
+
+// Returns the `y` of an unmet fault's ring and of its cross. If they'd touch, it's the ring that
+// moves where it can, so that a deadline doesn't look later than it is.
+pub fn Layout.mark_ys(self, needed: Moment, deadline: Moment) -> (F64, F64) {
+  (ring, cross) = (@y(needed), @y(deadline))
+  if deadline < @start or needed > @end { return (ring - mark_room / 2.0, cross + mark_room / 2.0) }
+  if cross - ring >= mark_room { return (ring, cross) }
+
+  raised = max(cross - mark_room, chart_top)
+  (raised, raised + mark_room)
 }
 
 // Returns round chainages that have room for their labels.

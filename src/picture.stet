@@ -169,9 +169,11 @@ fn Picture.fault(self, entry: Entry, label_x: F64) -> Html {
   } else {
     need = Need.of(@job, fault)
     outcome = "Can't be met: needs {wording.needed_weekend(need)}."
-    parts.push(line("dashed", x, track_y, x, deadline_y))
-    if need.weekend.date() is some(date) { parts.push(ring(x, @layout.y(date.start_of_day()))) }
-    parts.push(cross(x, deadline_y))
+    marks = need.weekend.date().map(date => @layout.mark_ys(date.start_of_day(), deadline))
+    cross_y = marks?.1 else deadline_y
+    parts.push(line("dashed", x, track_y, x, cross_y))
+    if marks is some((ring_y, _)) { parts.push(ring(x, ring_y)) }
+    parts.push(cross(x, cross_y))
   }
 
   place = "F{fault.number}, {fault.start} to {fault.end} m"
