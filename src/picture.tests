@@ -179,3 +179,26 @@ test "every ring is clear of its cross, and each is by its own time" (seed: u64)
     }
   }
 }
+
+// Returns the faults' lines that pass through the depot's label, which is under 40 pixels wide.
+fn lines_through_depot(svg: Str) -> List<Text> {
+  before = svg.cut_text(">Depot<").0
+  label = before.cut_last('<').1 else panic("it's drawn")
+  (x, baseline) = (attribute(label, "x"), attribute(label, "y"))
+  groups = svg.lines().filter(group => group.contains("<title>F"))
+  lines = groups.flat_map(group => group.split('<').filter(tag => tag.starts_with("line ")))
+  through = lines.filter(line => {
+    (x1, x2) = (attribute(line, "x1"), attribute(line, "x2"))
+    (y1, y2) = (attribute(line, "y1"), attribute(line, "y2"))
+    min(x1, x2) < x + 20.0
+      and max(x1, x2) > x - 20.0
+      and min(y1, y2) < baseline + 3.0
+      and max(y1, y2) > baseline - 11.0
+  })
+
+  through.map(line => copy line)
+}
+
+test "a fault that's beside the depot doesn't strike out its label" {
+  expect lines_through_depot(drawn(one_weekend, [fault_at(200, 100, 20.0)])) == []
+}
