@@ -202,3 +202,13 @@ fn lines_through_depot(svg: Str) -> List<Text> {
 test "a fault that's beside the depot doesn't strike out its label" {
   expect lines_through_depot(drawn(one_weekend, [fault_at(200, 100, 20.0)])) == []
 }
+
+test "no fault's line runs through the depot's label, wherever that is" (seed: u64) {
+  var rng = random.new(seed)
+  var job = one_weekend
+  job.tamper.depot = [0, 20_000, rng.below(20_001)][rng.below(3)]
+
+  // Some are planned, some unmet, and some over their limits at the survey.
+  faults = List.filled_by(80, at => fault_at(250 * at + rng.below(200), 20, F64(rng.below(40) - 9)))
+  expect lines_through_depot(drawn(job, faults)) == []
+}
