@@ -20,6 +20,9 @@ const strips_top = 84.0
 const strip_height = 28.0
 const strip_pitch = 37.0
 const track_y = 290.0
+const depot_label_top = track_y + 15.0
+const depot_label_bottom = track_y + 32.0
+const depot_label_width = 44.0  // with room for a wide font
 const row_height = 18.0
 const right_margin = 190.0
 
@@ -105,9 +108,9 @@ fn Picture.track(self) -> Html {
     label("heading end", left - 10.0, track_y, "The line"),
     line("rail", left, track_y - 3.0, @layout.right, track_y - 3.0),
     line("rail", left, track_y + 3.0, @layout.right, track_y + 3.0),
-    line("line", depot, track_y + 3.0, depot, track_y + 16.0),
+    line("line", depot, track_y + 3.0, depot, depot_label_top),
     label("tinted middle", depot, track_y + 23.0, "Depot"),
-    line("dashed", depot, track_y + 32.0, depot, @layout.chart_bottom),
+    line("dashed", depot, depot_label_bottom, depot, @layout.chart_bottom),
   ])
 }
 
@@ -139,6 +142,15 @@ fn Picture.middle(self, fault: Fault) -> F64 {
   (@layout.x(fault.start) + @layout.x(fault.end)) / 2.0
 }
 
+// A line from the track down to `y`, with a gap where it would run through the depot's label.
+fn Picture.hanging_line(self, class: Str, x: F64, y: F64) -> Html {
+  if (x - @layout.x(@job.tamper.depot)).abs() > depot_label_width / 2.0 {
+    return line(class, x, track_y, x, y)
+  }
+
+  Html.join([line(class, x, track_y, x, depot_label_top), line(class, x, depot_label_bottom, x, y)])
+}
+
 fn limit_reached(job: Job, fault: Fault) -> Text {
   measure = fault.critical_measure(job.limits)
   "{measure.name} reaches its limit on {wording.day_and_time(fault.deadline(job.limits))}"
@@ -162,7 +174,7 @@ fn Picture.fault(self, entry: Entry, label_x: F64) -> Html {
   if entry.treated is some(treated) {
     y = @layout.y(treated)
     outcome = "Treated by {wording.day_and_time(treated)}."
-    parts.push(line("faint", x, track_y, x, y))
+    parts.push(@hanging_line("faint", x, y))
     parts.push(@block("solid", fault, y - 5.0, 10.0))
     parts.push(line("line", x, y, x, deadline_y))
     parts.push(line("bold", x - 4.0, deadline_y, x + 4.0, deadline_y))
@@ -171,7 +183,7 @@ fn Picture.fault(self, entry: Entry, label_x: F64) -> Html {
     outcome = "Can't be met: needs {wording.needed_weekend(need)}."
     marks = need.weekend.date().map(date => @layout.mark_ys(date.start_of_day(), deadline))
     cross_y = marks?.1 else deadline_y
-    parts.push(line("dashed", x, track_y, x, cross_y))
+    parts.push(@hanging_line("dashed", x, cross_y))
     if marks is some((ring_y, _)) { parts.push(ring(x, ring_y)) }
     parts.push(cross(x, cross_y))
   }
