@@ -4,6 +4,11 @@
 - **Should a weekend to ask for ever open later than 00:00?** Here it doesn't, as the owner laid down.
   So a weekend whose possession on offer opens at 00:00 on the Saturday gets no line, even if its
   Sunday is free. If every weekend is like that, every unmet fault is under "None found for".
+- **Should a fault that's due early on a Saturday be asked for a week sooner?** Here it joins its own
+  weekend first, as the owner laid down, and that possession then has to close before its limit. On a
+  crowded line that cuts a weekend to an hour or two while other faults go under "None found for". With
+  every other weekend of test/largest.py's job, 2027-02-27 gets 1.90 hours, and over 9,000 faults get
+  no line.
 
 ## Rules that must always hold
 1. A scheduled fault is treated in a possession that ends before any of its measures reaches its limit.
