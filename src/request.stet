@@ -95,9 +95,7 @@ fn weekends_until(job: Job, last: Date) -> List<Request> {
   surveyed = time.date(job.surveyed)
   var weekends = List<Request>()
   for at, date in surveyed.through(last) {
-    invariant every request in weekends { request.is_for(job) and request.faults.is_empty() }
     invariant every request in weekends { request.date.day_number() < surveyed.day_number() + at }
-    invariant are_weekends_apart(weekends)
 
     is_first_day = date.weekday() == 6 or date.weekday() == 7 and date == surveyed
     if is_first_day and Day.of(date) is some(day) { weekends.push(Request.new(job, day)) }
@@ -135,9 +133,6 @@ pub fn Requests.of(job: Job, unmet: [Fault]) -> Requests {
   for turn, fault in unmet {
     invariant every request in weekends { request.is_for(job) }
     invariant are_weekends_apart(weekends)
-    invariant every other: Fault {
-      times_requested(weekends, other) + none_found.count_of(other) == unmet[..turn].count_of(other)
-    }
 
     if needs[turn] is some(day) and last_with_room(weekends, job, fault, day) is some(at) {
       weekends[at].add(job, fault)

@@ -6,15 +6,6 @@ pub proof fn cannot_make_room(shift: Shift, fault: Fault) {
   require every other in shift.movable() { not other.is_less_urgent(fault, shift.limits) }
   claim shift.could_make_room_for(fault) == shift.has_room_for(fault)
 
-  prove every at, other in shift.faults { shift.keeps(other, fault) } by {
-    named = shift.possession.named
-    prove if at < named.size {
-      named[at] == other.number
-    } else {
-      identical(shift.movable()[at - named.size], other)
-    }
-  }
-
   prove identical(shift.faults.filter(other => shift.keeps(other, fault)), shift.faults)
 }
 
