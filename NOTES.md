@@ -1,14 +1,9 @@
 # Notes
 
 ## Open questions about the spec
-- **Should a weekend to ask for ever open later than 00:00?** Here it doesn't, as the owner laid down.
-  So a weekend whose possession on offer opens at 00:00 on the Saturday gets no line, even if its
-  Sunday is free. If every weekend is like that, every unmet fault is under "None found for".
-- **Should a fault that's due early on a Saturday be asked for a week sooner?** Here it joins its own
-  weekend first, as the owner laid down, and that possession then has to close before its limit. On a
-  crowded line that cuts a weekend to an hour or two while other faults go under "None found for". With
-  every other weekend of test/largest.py's job, 2027-02-27 gets 1.90 hours, and over 9,000 faults get
-  no line.
+- **Should a steep rise between two earlier readings count?** Here it doesn't: a rate is always taken
+  to the latest reading, as the owner laid down. So readings of 8, 8.9 and 9 mm, at 0, 60 and 90 days,
+  give 0.012 mm a day, although the first two show 0.015. Rule 12 is read in that sense.
 
 ## Rules that must always hold
 1. A scheduled fault is treated in a possession that ends before any of its measures reaches its limit.
@@ -27,12 +22,29 @@
 9. If any or all of the printed weekends to ask for are added to the job, it's accepted, and every fault
    that they name is met.
 10. Each unmet fault is in exactly one line of the weekends to ask for, counting "None found for".
+11. Every fault number in a recording is exactly one of planned, unmet or finished.
+12. From its latest reading on, no measure is forecast below that reading, or to grow more slowly than
+    it did from any earlier reading that counts to that one.
+13. The order of a recording's rows never changes the plan or the picture.
+14. Rounding never moves a recorded fault's deadline.
 
 ## Other rules
-- A measure that equals its limit has reached it. Measures grow at a steady rate from 00:00 on the day
-  of the survey.
-- The faults depend only on the seed and the line's length, and never on the limits or the weekends.
-  None is shorter than 20 m.
+- A measure that equals its limit has reached it. Measures grow at a steady rate, from 00:00 on the day
+  of the survey or of their latest reading. A deadline is the first whole second at which one has
+  reached its limit.
+- Generated faults depend only on the seed and the line's length, and never on the limits or the
+  weekends. None is shorter than 20 m.
+- A reading on the day of a fault's latest tamping counts. A `tamped` row may be repeated, and a fault
+  that has only such rows is finished.
+- A recorded fault runs from the lowest `from_m` to the highest `to_m` of the readings that count. It
+  may be 1 m long, and may touch another. A finished fault overlaps nothing.
+- Each recorded measure grows from its latest reading, at the steepest rate from any earlier reading
+  that counts to that one. With none, or if that's under 0.001 mm a day, it takes the assumed growth.
+- The measure that's named for a recorded fault is the first to reach its limit, by however little. If
+  measures tie, it's the first in the header. A limit is taken as it's written, to 15 digits.
+- A recording's dates are in the years 1900 to 2999, like a job's. Its cells may be quoted, but not
+  padded with spaces. A line of just spaces is blank, and blank lines may come before the header.
+- A wrong line of a recording is reported before anything that's wrong with a fault.
 - One tamping puts all of a fault's measures right, and the fault doesn't come back.
 - There's one depot. The tamper leaves it when a possession opens, and is back there when it closes.
 - A fault is tamped whole, in one possession. The tamper works toward higher chainage, and takes no
@@ -58,6 +70,10 @@
   hours, to two places, that treat its faults in one trip. A candidate joins if the possession would
   then close before all of its faults' limits and by the end of Monday, and overlap none on offer.
   Otherwise it's carried to the weekend before, unless all of that weekend is before the survey.
+- A weekend to ask for never opens later than 00:00. So a weekend whose possession on offer opens at
+  00:00 on the Saturday gets no line, even if its Sunday is free.
+- A fault that's due early on a Saturday joins its own weekend first, and that possession then has to
+  close before its limit, even if that leaves other faults under "None found for".
 - Times have no zone, and clock changes are ignored. Hours are printed rounded up, and deadlines
   rounded down to the minute.
 - The chart runs from the survey to the last unmet fault's deadline, but for at least 8 and at most 26
@@ -66,4 +82,4 @@
 - A ring that would touch its cross is drawn just above it, and so a little early. The cross moves
   down only where the ring would otherwise leave the chart, or where both are in a margin.
 - A fault's line breaks off where it would run through the "Depot" label.
-- `--svg` refuses to replace the job file.
+- `--svg` refuses to replace the job file or its recording.
