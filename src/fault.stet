@@ -1,7 +1,9 @@
 // A fault is a stretch of track whose geometry gets steadily worse until it's tamped.
 part proofs/apart
 
-import ./geometry { Geometry, Limits, Measure }
+import time { Date }
+import ./geometry { Geometry, Limits, Measure, PerMeasure }
+import ./trend { Trend, first_to_reach }
 
 // 10,000 km is longer than any railway line.
 pub type Chainage = Int where 0 <= it <= 10_000_000
@@ -21,42 +23,61 @@ const seconds_per_day = 86_400.0
 const earliest_deadline = -110_000 * 86_400
 const latest_deadline = 1_100_000 * 86_400
 
+pub type Forecast =
+  | generated(measures: Millimetres, growth: DailyGrowth)  // at the survey, and in a day
+  | recorded(last_read: Date, trends: PerMeasure<Trend>)
+
 pub data Fault {
   number: Int,
   start: Chainage,
   end: Chainage,
   surveyed: SurveyTime,
-  measures: Millimetres,  // at the survey
-  growth: DailyGrowth,    // in millimetres
+  forecast: Forecast,
 } where start < end
 
 pub fn Fault.length(self) -> Int { @end - @start }
 
 pub fn Fault.measures_at(self, moment: Moment) -> Geometry {
-  @measures + @growth * ((moment - @surveyed).float_seconds() / seconds_per_day)
+  days = (moment - @surveyed).float_seconds() / seconds_per_day
+  match @forecast {
+    :generated(measures, growth) => measures + growth * days
+    :recorded(_, trends) => Geometry.by(measure => trends.get(measure).size_after(days))
+  }
 }
 
-pub fn Fault.is_within(self, limits: Geometry, moment: Moment) -> Bool {
+pub fn Fault.is_within(self, limits: Limits, moment: Moment) -> Bool {
   // Each measure grows at its own rate, and is judged by its own limit.
   spec days = (moment - @surveyed).float_seconds() / 86_400.0
   claim result == every measure: Measure {
-    @measures.get(measure) + @growth.get(measure) * days < limits.get(measure)
+    match @forecast {
+      :generated(measures, growth) =>
+        measures.get(measure) + growth.get(measure) * days < limits.mm.get(measure)
+      :recorded(_, trends) =>
+        trends.get(measure).is_below(limits.exact.get(measure), moment - @surveyed)
+    }
   }
 
-  @measures_at(moment).is_below(limits)
+  :recorded(_, trends) = @forecast else return @measures_at(moment).is_below(limits.mm)
+  elapsed = moment - @surveyed
+  trends.top.is_below(limits.exact.top, elapsed)
+    and trends.alignment.is_below(limits.exact.alignment, elapsed)
+    and trends.cant.is_below(limits.exact.cant, elapsed)
+    and trends.twist.is_below(limits.exact.twist, elapsed)
 }
 
 // A fault never gets better by itself.
-pub proof fn only_worsens(fault: Fault, limits: Geometry, earlier: Moment, later: Moment) {
+pub proof fn only_worsens(fault: Fault, limits: Limits, earlier: Moment, later: Moment) {
   require earlier <= later
   claim if fault.is_within(limits, later) { fault.is_within(limits, earlier) }
 
-  spec sooner = (earlier - fault.surveyed).float_seconds() / 86_400.0
-  spec days = (later - fault.surveyed).float_seconds() / 86_400.0
-  grows(fault.measures.top, fault.growth.top, sooner, days)
-  grows(fault.measures.alignment, fault.growth.alignment, sooner, days)
-  grows(fault.measures.cant, fault.growth.cant, sooner, days)
-  grows(fault.measures.twist, fault.growth.twist, sooner, days)
+  if fault.forecast is :generated(measures, growth) {
+    spec sooner = (earlier - fault.surveyed).float_seconds() / 86_400.0
+    spec days = (later - fault.surveyed).float_seconds() / 86_400.0
+    grows(measures.top, growth.top, sooner, days)
+    grows(measures.alignment, growth.alignment, sooner, days)
+    grows(measures.cant, growth.cant, sooner, days)
+    grows(measures.twist, growth.twist, sooner, days)
+  }
 }
 
 // Rounding may hide a measure's growth, but never reverses it.
@@ -65,10 +86,13 @@ proof fn grows(measure: F64, growth: F64, sooner: F64, days: F64) {
   claim measure + growth * sooner <= measure + growth * days
 }
 
-fn Fault.days_left(self, limits: Geometry) -> Geometry { (limits - @measures) / @growth }
-
-// Returns the measure that reaches its limit first.
-pub fn Fault.critical_measure(self, limits: Geometry) -> Measure { @days_left(limits).smallest() }
+// Returns the measure that reaches its limit first, or the first of those that tie.
+pub fn Fault.critical_measure(self, limits: Limits) -> Measure {
+  match @forecast {
+    :generated(measures, growth) => ((limits.mm - measures) / growth).smallest()
+    :recorded(_, trends) => first_to_reach(trends, limits.exact)
+  }
+}
 
 // Returns the first second at which a measure has reached its limit. That's before the survey if
 // the survey found the fault already over it.

@@ -1,8 +1,14 @@
-const limits = Geometry { top: 20.0, alignment: 16.0, cant: 14.0, twist: 12.0 }
+const limits = Limits(Geometry { top: 20.0, alignment: 16.0, cant: 14.0, twist: 12.0 })
 const survey = Moment.from_seconds(1_799_020_800)
 
 fn fault_with(measures: Geometry, growth: Geometry) -> Fault {
-  Fault { number: 1, start: 100, end: 150, surveyed: survey, measures, growth }
+  Fault {
+    number: 1,
+    start: 100,
+    end: 150,
+    surveyed: survey,
+    forecast: :generated(measures, growth),
+  }
 }
 
 test "each measure grows at its own rate" {
@@ -16,7 +22,8 @@ test "each measure grows at its own rate" {
 
 test "any one measure can set the deadline, and reaching a limit is too late" {
   fast = each(Measure.all)
-  fault = fault_with(limits - 5.0, Geometry.by(measure => if measure == fast { 0.5 } else { 0.1 }))
+  fault =
+    fault_with(limits.mm - 5.0, Geometry.by(measure => if measure == fast { 0.5 } else { 0.1 }))
   expect fault.critical_measure(limits) == fast
   expect fault.deadline(limits) == survey + 240h
   expect fault.is_within(limits, survey + 240h - 1s)
@@ -32,7 +39,7 @@ test "the measure that's nearest its limit needn't be the first to reach it" {
 }
 
 test "a fault that's already over its limit has a deadline before the survey" {
-  fault = fault_with(limits + 1.0, Geometry.by(_ => 0.5))
+  fault = fault_with(limits.mm + 1.0, Geometry.by(_ => 0.5))
   expect fault.deadline(limits) == survey - 48h
 }
 
@@ -40,7 +47,7 @@ test "the slowest growth has a deadline, however far off, at either end of the c
   surveyed = Moment.from_seconds(each(-40_000_000_000, 40_000_000_000))
   (size, limit, days) = each((0.0, 1_000.0, 1_000_000), (100.0, 1e-300, -100_000))
   fault = Fault { ..fault_with(Geometry.by(_ => size), Geometry.by(_ => 0.001)), surveyed }
-  expect fault.deadline(Geometry.by(_ => limit)) - surveyed
+  expect fault.deadline(Limits(Geometry.by(_ => limit))) - surveyed
     == 24h * days + if size > 0.0 { 1s } else { 0s }
 }
 
@@ -60,5 +67,57 @@ test "a fault is within its limits before its deadline, and never from then on" 
 
   // The measure that's named is one that has reached its limit. Rounding can put off its second.
   named = fault.critical_measure(limits)
-  expect fault.measures_at(deadline + 1s).get(named) >= limits.get(named)
+  expect fault.measures_at(deadline + 1s).get(named) >= limits.mm.get(named)
+}
+
+fn recorded_with(trend: fn(Measure) -> Trend) -> Fault {
+  forecast = Forecast.recorded(time.date(survey), PerMeasure<Trend>.by(trend))
+  Fault { number: 1, start: 100, end: 101, surveyed: survey, forecast }
+}
+
+fn trend_of(at_survey: Int, per_day: Int, parts_per_mm: Int) -> Trend {
+  Trend { parts_per_mm, at_survey, per_day, is_assumed: false }
+}
+
+fn all_at(limit: F64) -> Limits { Limits(Geometry.by(_ => limit)) }
+
+test "a recorded measure reaches a limit just when it equals it, whatever floats would say" (
+  size: u16,
+  rate: u8,
+  days: u8,
+) {
+  (fast, per_day) = (each(Measure.all), Int(rate) + 1)
+  fault = recorded_with(measure => {
+    if measure == fast { trend_of(Int(size) + 1, per_day, 1_000) } else { trend_of(0, 1, 1_000) }
+  })
+
+  reached = all_at(F64(Int(size) + 1 + per_day * days) / 1_000.0)
+  expect fault.deadline(reached) == survey + 24h * days
+  expect fault.critical_measure(reached) == fast
+}
+
+test "a limit's last digit counts" {
+  fault = recorded_with(_ => trend_of(1_000, 10, 100))
+  expect fault.deadline(all_at(12.3)) == survey + 24h * 23
+  expect fault.deadline(all_at(12.3000000000001)) == survey + 24h * 23 + 1s
+  expect recorded_with(_ => trend_of(0, 10, 100)).deadline(all_at(1e-300)) == survey + 1s
+}
+
+test "of recorded measures that tie the first is named, but a fraction of a second is no tie" {
+  // Cant and twist both take 30 days to reach 12.3 mm.
+  (slow, cant) = (trend_of(0, 1, 1_000), trend_of(1_200, 1, 100))
+  tied = PerMeasure { top: slow, alignment: slow, cant, twist: trend_of(1_020, 7, 100) }
+  fault = recorded_with(measure => tied.get(measure))
+  expect fault.critical_measure(all_at(12.3)) == :cant
+
+  nearly = Limits(Geometry { ..all_at(12.3).mm, twist: 12.299999999 })
+  expect fault.deadline(nearly) == survey + 24h * 30 and fault.critical_measure(nearly) == :twist
+}
+
+test "the slowest recorded growth has a deadline, from the longest gap between readings" {
+  (parts, per_day) = (10_000_000, 10_000)
+  expect recorded_with(_ => trend_of(0, per_day, parts)).deadline(all_at(1_000.0))
+    == survey + 24h * 1_000_000
+  expect recorded_with(_ => trend_of(100 * parts, per_day, parts)).deadline(all_at(1.0))
+    == survey - 24h * 99_000
 }

@@ -15,8 +15,22 @@ pub Geometry is vector
 // In millimetres, and far above any real limit.
 pub const largest_limit = 1_000.0
 
-pub type Limits = Geometry
+type LimitSizes = Geometry
   where Geometry.by(_ => 0.0).is_below(it), it.is_between(0.0, largest_limit)
+
+type FifteenPlaces = Decimal(15)
+pub type ExactLimit = FifteenPlaces where 0 < it <= 1_000
+
+// Generated faults are judged by the floats, and recorded ones by the decimals that were written.
+pub type Limits { pub readonly mm: LimitSizes, pub readonly exact: PerMeasure<ExactLimit> }
+
+pub fn Limits.new(mm: LimitSizes) -> Limits {
+  exact = PerMeasure<ExactLimit>.by(measure => {
+    FifteenPlaces.from_float(mm.get(measure), :up) else panic("a limit is at most 1,000 mm")
+  })
+
+  Limits { mm, exact }
+}
 
 pub fn Geometry.by(value: fn(Measure) -> F64) -> Geometry {
   Geometry {
@@ -61,4 +75,25 @@ pub fn Geometry.is_between(self, low: F64, high: F64) -> Bool {
 
 pub fn Geometry.smallest(self) -> Measure {
   Measure.all.min_by(measure => @get(measure)) else panic("there are four measures")
+}
+
+// One value for each measure, of a kind that isn't a float.
+pub data PerMeasure<T> { top: T, alignment: T, cant: T, twist: T }
+
+pub fn PerMeasure.by<T, E>(value: fn(Measure) -> T fails E) -> PerMeasure<T> {
+  PerMeasure {
+    top: value(:top),
+    alignment: value(:alignment),
+    cant: value(:cant),
+    twist: value(:twist),
+  }
+}
+
+pub fn PerMeasure.get(self, measure: Measure) -> read T {
+  match measure {
+    :top => @top
+    :alignment => @alignment
+    :cant => @cant
+    :twist => @twist
+  }
 }

@@ -156,7 +156,7 @@ pub fn parse(source: [u8]) -> Job uses nothing {
     seed: file.seed,
     surveyed: file.surveyed.start_of_day(),
     tamper: read_tamper(file.tamper, file.length_m),
-    limits: file.limits_mm,
+    limits: Limits(file.limits_mm),
     possessions: read_possessions(file.weekends, file.surveyed),
   }
 }

@@ -26,7 +26,7 @@ test "a job is read, with its possessions in order" {
     seed: 1,
     surveyed: moment("2027-01-04T00:00"),
     tamper: Tamper { working_speed: 500, travel_speed: 32_200, depot: 1000 },
-    limits: Geometry { top: 20.0, alignment: 16.0, cant: 14.0, twist: 12.5 },
+    limits: Limits(Geometry { top: 20.0, alignment: 16.0, cant: 14.0, twist: 12.5 }),
     possessions: [
       Possession {
         opens: moment("2027-01-09T22:30"),

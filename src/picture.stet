@@ -89,13 +89,13 @@ fn Picture.strip(self, measure: Measure) -> Html {
     rect("panel", left, top, @layout.right - left, strip_height),
     line("faint", left, top, @layout.right + 5.0, top),
     label("end", left - 10.0, top + strip_height / 2.0, measure.name),
-    label("quiet", @layout.right + 8.0, top, "limit {@job.limits.get(measure)} mm"),
+    label("quiet", @layout.right + 8.0, top, "limit {@job.limits.mm.get(measure)} mm"),
   ])
 }
 
 // Bars for the fault's measures at one time. One that's over its limit stops just above its strip.
 fn Picture.bars(self, class: Str, fault: Fault, moment: Moment) -> List<Html> {
-  shares = fault.measures_at(moment) / @job.limits
+  shares = fault.measures_at(moment) / @job.limits.mm
   Measure.all.map(measure => {
     height = strip_height * min(shares.get(measure), 1.2)
     @block(class, fault, strip_bottom(measure) - height, height)

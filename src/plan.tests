@@ -71,8 +71,9 @@ fn hours_to_tamp(tamper: Tamper, faults: [Fault]) -> F64 {
 
 fn is_sound_at(job: Job, fault: Fault, moment: Moment) -> Bool {
   days = (moment - job.surveyed).float_seconds() / 86_400.0
+  :generated(measures, growth) = fault.forecast else panic("these faults are generated")
   Measure.all.all(measure => {
-    fault.measures.get(measure) + days * fault.growth.get(measure) < job.limits.get(measure)
+    measures.get(measure) + days * growth.get(measure) < job.limits.mm.get(measure)
   })
 }
 

@@ -1,11 +1,11 @@
 // Small jobs and faults with round numbers, for the tests of several modules.
 import ./fault { Chainage, Fault }
-import ./geometry { Geometry }
+import ./geometry { Geometry, Limits }
 import ./job { Job, Possession, Tamper }
 
 // Monday, 4 January 2027.
 pub const survey_day = Moment.from_seconds(1_799_020_800)
-pub const sample_limits = Geometry { top: 20.0, alignment: 16.0, cant: 14.0, twist: 12.0 }
+pub const sample_limits = Limits(Geometry { top: 20.0, alignment: 16.0, cant: 14.0, twist: 12.0 })
 
 // It tamps 500 m or travels 10 km in an hour.
 pub const sample_tamper = Tamper { working_speed: 500, travel_speed: 10_000, depot: 0 }
@@ -23,8 +23,10 @@ pub fn fault_at(start: Chainage, length: Int, days: F64) -> Fault {
     start,
     end: start + length,
     surveyed: survey_day,
-    measures: Geometry { top: 1.0, alignment: 1.0, cant: 1.0, twist: 12.0 - days / 32.0 },
-    growth: Geometry.by(_ => 1.0 / 32.0),
+    forecast: :generated(
+      Geometry { top: 1.0, alignment: 1.0, cant: 1.0, twist: 12.0 - days / 32.0 },
+      Geometry.by(_ => 1.0 / 32.0),
+    ),
   }
 }
 

@@ -49,14 +49,8 @@ fn Track.fault(self, number: Int, start: Chainage, end: Chainage, surveyed: Surv
   middle = (start + end) / 2
   size = Geometry.by(measure => 1.0 + 0.5 * @noise(2 + Int(measure), 700.0, middle))
   pace = Geometry.by(measure => 1.0 + 0.8 * @noise(6 + Int(measure), 1_100.0, middle))
-  Fault {
-    number,
-    start,
-    end,
-    surveyed,
-    measures: typical_measures * size,
-    growth: typical_growth * pace * (1.0 + 0.5 * @softness(middle)),
-  }
+  growth = typical_growth * pace * (1.0 + 0.5 * @softness(middle))
+  Fault { number, start, end, surveyed, forecast: :generated(typical_measures * size, growth) }
 }
 
 // Returns the faults in order of chainage, numbered from 1. They depend on the seed alone, and not

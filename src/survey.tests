@@ -25,12 +25,15 @@ test "a line that's shorter than any fault has none" (seed: u64) {
 
 test "every measure starts above zero and grows" (seed: u64) {
   for fault in find_faults(5_000, seed, survey_day) {
-    expect Geometry.by(_ => 2.9).is_below(fault.measures)
-    expect Geometry.by(_ => 0.003).is_below(fault.growth)
+    :generated(measures, growth) = fault.forecast else panic("these faults are generated")
+    expect Geometry.by(_ => 2.9).is_below(measures)
+    expect Geometry.by(_ => 0.003).is_below(growth)
   }
 }
 
 test "each measure is the fastest to grow somewhere" {
   measure = each(Measure.all)
-  expect find_faults(100_000, 7, survey_day).any(fault => (-fault.growth).smallest() == measure)
+  expect find_faults(100_000, 7, survey_day).any(fault => {
+    fault.forecast is :generated(_, growth) and (-growth).smallest() == measure
+  })
 }

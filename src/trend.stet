@@ -1,0 +1,55 @@
+// How a recorded measure grows. Readings are decimals and rates are fractions of them, so this is
+// all in whole numbers, and nothing is rounded until it's shown.
+import ./geometry { ExactLimit, Measure, PerMeasure }
+
+const micros_per_day = 86_400_000_000
+const limit_units_per_mm = 1_000_000_000_000_000
+
+// A rate is some hundredths of a millimetre over some days, and a job's dates are under 402,000
+// days apart.
+type PartsPerMillimetre = Int where 1 <= it <= 40_200_000
+type Parts = Int where 0 <= it <= 4_020_000_000
+type DailyParts = Int where 1 <= it <= 10_000
+
+// A part is whatever fraction of a millimetre makes both the size and the growth whole. The ranges
+// are those of a generated fault: up to 100 mm, and from 0.001 to 10 mm a day.
+pub data Trend {
+  parts_per_mm: PartsPerMillimetre,
+  at_survey: Parts,
+  per_day: DailyParts,
+  is_assumed: Bool,
+}
+  where at_survey <= 100 * parts_per_mm,
+    parts_per_mm <= 1_000 * per_day,
+    per_day <= 10 * parts_per_mm
+
+// `elapsed` is the time since the survey.
+pub fn Trend.is_below(self, limit: ExactLimit, elapsed: Duration) -> Bool {
+  size = i128(@at_survey) * micros_per_day + i128(@per_day) * elapsed.micros()
+  size * limit_units_per_mm < i128(limit.units) * @parts_per_mm * micros_per_day
+}
+
+// Whether it reaches its limit before the other reaches its own, by however little.
+fn Trend.is_sooner(self, limit: ExactLimit, other: Trend, other_limit: ExactLimit) -> Bool {
+  @headroom(limit) * other.per_day < other.headroom(other_limit) * @per_day
+}
+
+fn Trend.headroom(self, limit: ExactLimit) -> i128 {
+  i128(limit.units) * @parts_per_mm - i128(@at_survey) * limit_units_per_mm
+}
+
+pub fn first_to_reach(trends: PerMeasure<Trend>, limits: PerMeasure<ExactLimit>) -> Measure {
+  var first = Measure.top
+  for measure in Measure.all {
+    if trends.get(measure).is_sooner(limits.get(measure), trends.get(first), limits.get(first)) {
+      first = measure
+    }
+  }
+
+  first
+}
+
+// This is rounded, so it's only for drawing.
+pub fn Trend.size_after(self, days: F64) -> F64 {
+  (F64(@at_survey) + F64(@per_day) * days) / F64(@parts_per_mm)
+}
