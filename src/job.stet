@@ -15,6 +15,9 @@ pub type Hundredths = Decimal(2)
 pub type Hours = Hundredths where 0 < it <= 72
 pub const hundredth_of_an_hour = 36s
 
+pub type Thousandths = Decimal(3)
+pub type AssumedGrowth = Thousandths where 0.001 <= it <= 10  // in millimetres a day
+
 pub data Tamper { working_speed: MetresPerHour, travel_speed: MetresPerHour, depot: Chainage }
   where working_speed <= travel_speed
 
