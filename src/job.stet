@@ -2,7 +2,7 @@
 import json { Json }
 import time { Date, TimeOfDay }
 import ./fault { Chainage, SurveyTime }
-import ./geometry { Geometry, Limits, Measure, largest_limit }
+import ./geometry { Geometry, Limits, Measure, PerMeasure, largest_limit }
 
 // These ranges are far wider than any real value. They keep every date that's worked out from them
 // inside the calendar.
@@ -30,21 +30,34 @@ pub data Possession {
 
 pub fn Possession.length(self) -> Duration { @closes - @opens }
 
+// The planner's own readings, whose faults replace the generated ones.
+pub data Recording {
+  file: Text,  // from the job file's folder
+  assumed: PerMeasure<AssumedGrowth>,
+}
+
 pub data Job {
   name: Text,
   length: Chainage,
   seed: u64,
+  recording: Recording? = none,
   surveyed: SurveyTime,
   tamper: Tamper,
   limits: Limits,
   possessions: List<Possession>,  // in order of time
 }
 
+pub fn Job.survey_day(self) -> Day {
+  Day.of(time.date(@surveyed)) else panic("a job file's survey is on a Day")
+}
+
 // The shape of a job file.
 data JobFile {
   name: Text = "Line",
   length_m: Chainage,
-  seed: u64 = 1,
+  seed: u64?,
+  recording: Text?,
+  assumed_growth_mm_per_day: PerMeasure<AssumedGrowth>?,
   surveyed: Day,
   tamper: TamperEntry,
   limits_mm: Geometry,
@@ -59,10 +72,14 @@ data TamperEntry {
 
 data WeekendEntry { date: Day, opens: TimeOfDay?, hours: Hours, named: List<Int> = [] }
 
-JobFile is Json
+JobFile is Json { null_is_none = false }
 WeekendEntry is Json { named as "for" }
 
 pub type Invalid { pub message: Text }
+
+pub Invalid is Shown {
+  fn text(self) -> Text { @message }
+}
 
 fn read_tamper(entry: TamperEntry, length: Chainage) -> Tamper {
   travel_speed = entry.travel_km_per_hour.units
@@ -141,6 +158,21 @@ fn read_possessions(entries: [WeekendEntry], surveyed: Date) -> List<Possession>
   possessions
 }
 
+fn read_recording(file: JobFile) -> Recording? {
+  name = file.recording else {
+    if file.assumed_growth_mm_per_day is none { return none }
+    fail Invalid { message: "assumed_growth_mm_per_day needs a recording" }
+  }
+
+  if file.seed is not none {
+    fail Invalid { message: "a job with a recording can't have a seed" }
+  }
+
+  assumed = file.assumed_growth_mm_per_day
+    else fail Invalid { message: "a job with a recording needs assumed_growth_mm_per_day" }
+  Recording { file: name, assumed }
+}
+
 // Reads a job file's JSON.
 pub fn parse(source: [u8]) -> Job uses nothing {
   file = json.decode_strict<JobFile>(source) catch e { fail Invalid { message: "{e}" } }
@@ -156,7 +188,8 @@ pub fn parse(source: [u8]) -> Job uses nothing {
   Job {
     name: file.name,
     length: file.length_m,
-    seed: file.seed,
+    seed: file.seed else 1,
+    recording: read_recording(file),
     surveyed: file.surveyed.start_of_day(),
     tamper: read_tamper(file.tamper, file.length_m),
     limits: Limits(file.limits_mm),

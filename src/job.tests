@@ -64,3 +64,31 @@ test "a bad or misspelled field is named" {
   expect refusal("2027-01-04", each("2027-02-30", "1899-12-31")).contains("surveyed")
   expect refusal("depot_m", "depot").contains("depot")
 }
+
+const with_recording = `
+  "recording": "runs.csv",
+  "assumed_growth_mm_per_day": {"top": 0.001, "alignment": 0.045, "cant": 1, "twist": 10},
+  "weekends"
+  `
+
+test "a job may name a recording, with the growth to assume" {
+  expect parse(sample.replace(`"weekends"`, with_recording)).recording == Recording {
+    file: "runs.csv",
+    assumed: PerMeasure { top: 0.001, alignment: 0.045, cant: 1, twist: 10 },
+  }
+}
+
+test "a recording and assumed growth come together, and without a seed" {
+  expect refusal(`"weekends"`, `"recording": "runs.csv", "weekends"`)
+    == "a job with a recording needs assumed_growth_mm_per_day"
+  expect refusal(`"weekends"`, with_recording.replace(`"recording": "runs.csv",`, ""))
+    == "assumed_growth_mm_per_day needs a recording"
+  expect refusal(`"weekends"`, `"seed": 1,` + with_recording)
+    == "a job with a recording can't have a seed"
+  expect refusal(`"weekends"`, `"seed": null, "weekends"`).contains("seed")
+}
+
+test "growth is assumed for every measure, from 0.001 to 10 and to three places" {
+  cant = each("", `"cant": 0,`, `"cant": 10.001,`, `"cant": 0.0015,`, `"cant": -1,`)
+  expect refusal(`"weekends"`, with_recording.replace(`"cant": 1,`, cant)).contains("cant")
+}

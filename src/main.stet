@@ -1,17 +1,21 @@
 // tamping JOB [--svg FILE] [--seed N]
 //
-// Reads a planner's job, generates the line's faults, and prints and draws the plan for tamping
-// them.
+// Reads a planner's job, generates the line's faults or reads them from a recording, and prints and
+// draws the plan for tamping them.
 import cli
 import io
+import settings
 import system
+import time
 import ./job
 import ./picture
 import ./plan
+import ./recording { Findings }
 import ./report
+import ./rows
 import ./survey
 
-// Generates a line's track faults, and packs their tamping into weekend possessions.
+// Packs the tamping of a line's track faults, generated or recorded, into weekend possessions.
 data Options {
   job: cli.File,   // the line, the tamper, the limits and the weekends, as JSON
   svg: cli.File?,  // also draw the plan, and save the picture here
@@ -21,19 +25,37 @@ data Options {
 Options is cli.Cli { job as "JOB" }
 
 // What's printed and what's drawn is a sound plan for the job that was read, and for all of the
-// faults on its line.
+// faults on its line: those of its recording, if it has one.
 claim before report.write(given, planned) {
-  any job.parse(_) returned parsed { identical(parsed, given) }
-    and any survey.find_faults(length, _, surveyed) returned faults {
+  any job.parse(_) returned parsed { identical(parsed, given) } and match given.recording {
+    none => any survey.find_faults(length, _, surveyed) returned faults {
       length == given.length and surveyed == given.surveyed and planned.is_for(given, faults)
     }
+    some(named) => any recording.find_faults(taken, assumed, surveyed) returned findings {
+      any rows.parse(_, length, last_day) returned parsed {
+        identical(parsed, taken) and length == given.length and last_day == surveyed
+      }
+        and assumed == named.assumed
+        and surveyed == time.date(given.surveyed)
+        and planned.is_for(given, findings.faults)
+    }
+  }
 }
 
 claim before picture.draw(given, planned) {
-  any job.parse(_) returned parsed { identical(parsed, given) }
-    and any survey.find_faults(length, _, surveyed) returned faults {
+  any job.parse(_) returned parsed { identical(parsed, given) } and match given.recording {
+    none => any survey.find_faults(length, _, surveyed) returned faults {
       length == given.length and surveyed == given.surveyed and planned.is_for(given, faults)
     }
+    some(named) => any recording.find_faults(taken, assumed, surveyed) returned findings {
+      any rows.parse(_, length, last_day) returned parsed {
+        identical(parsed, taken) and length == given.length and last_day == surveyed
+      }
+        and assumed == named.assumed
+        and surveyed == time.date(given.surveyed)
+        and planned.is_for(given, findings.faults)
+    }
+  }
 }
 
 type Failure = bad_input(Text) | write_failed(Text)
@@ -47,15 +69,47 @@ fn read_job(file: cli.File) -> job.Job {
   job.parse(source) catch e { fail refusal(file, e) }
 }
 
+fn refuse_to_replace(input: Path, name: Str, svg: cli.File?) {
+  file = svg else return
+  is_input = io.is_same_file(file.path(), input) catch e { fail Failure.write_failed("{e}") }
+  if is_input { fail Failure.bad_input("the picture would replace {name}") }
+}
+
+// Reads the job file again, as a config. The limits in package.stet then allow just the file that
+// it names.
+fn recording_path() -> Path? {
+  settings.load(() => {
+    file = cli.given<Options>().job
+    given = job.parse(settings.read_file(file.path()))
+    name = try given.recording?.file
+    folder = file.setting().parent_folder()
+    Path.read(if name.starts_with("/") { name } else { "{folder.path_text()}/{name}" })
+  })
+}
+
+fn read_recording(options: Options, given: job.Job, named: job.Recording) -> Findings {
+  if options.seed is not none {
+    fail Failure.bad_input("--seed can't be used with a recording")
+  }
+
+  // This comes first, since a file that the program may edit can't be read as a config.
+  refuse_to_replace(options.job.path(), "the job file", options.svg)
+  found = recording_path() catch e { fail Failure.bad_input("can't look for the recording: {e}") }
+  path = found else fail Failure.bad_input("the recording's name isn't a path")
+  source = io.read(path) catch e { fail Failure.bad_input("{e}") }
+  refuse_to_replace(path, "the recording", options.svg)
+
+  surveyed = given.survey_day()
+  {
+    taken = rows.parse(source, given.length, surveyed)
+    recording.find_faults(taken, named.assumed, surveyed)
+  } catch e {
+    fail Failure.bad_input("{named.file}: {e.message}")
+  }
+}
+
 fn save_picture(file: cli.File, job_file: cli.File, svg: Str) {
-  is_job_file = io.is_same_file(file.path(), job_file.path()) catch e {
-    fail Failure.write_failed("{e}")
-  }
-
-  if is_job_file {
-    fail Failure.bad_input("the picture would replace the job file")
-  }
-
+  refuse_to_replace(job_file.path(), "the job file", file)
   io.save_or_print(file.path(), add => add(svg)) catch e { fail Failure.write_failed("{e}") }
 }
 
@@ -70,8 +124,14 @@ fn run(options: Options) {
   }
 
   given = read_job(options.job)
-  faults = survey.find_faults(given.length, options.seed else given.seed, given.surveyed)
-  planned = plan.make(given, faults) catch e { fail refusal(options.job, e) }
+  findings = match given.recording {
+    some(named) => read_recording(options, given, named)
+    none => Findings {
+      faults: survey.find_faults(given.length, options.seed else given.seed, given.surveyed),
+    }
+  }
+
+  planned = plan.make(given, findings.faults) catch e { fail refusal(options.job, e) }
   if options.svg is some(file) {
     save_picture(file, options.job, picture.draw(given, planned))
   }

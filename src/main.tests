@@ -413,3 +413,105 @@ test "each unmet fault is in one line, and any of the lines meet their faults" (
     }
   }
 }
+
+// A job for runs.csv. `weekends` is what goes in that list.
+fn recorded_job(weekends: Str) -> Text {
+  """
+    \{
+      "length_m": 12000, "surveyed": "2027-01-04", "recording": "runs.csv",
+      "assumed_growth_mm_per_day": \{"top": 0.06, "alignment": 0.045, "cant": 0.04, "twist": 0.035},
+      "tamper": \{"working_m_per_hour": 200, "travel_km_per_hour": 20, "depot_m": 2000},
+      "limits_mm": \{"top": 20, "alignment": 16, "cant": 14, "twist": 12},
+      "weekends": [{weekends}]
+    }
+    """
+}
+
+const runs = `
+  fault,date,from_m,to_m,top,alignment,cant,twist
+  70,2026-12-05,5000,5080,15.5,7.9,6.9,5.9
+  12,2026-12-05,9000,9200,9,7,6,9.5
+  3,2026-11-14,tamped,,,,,
+  70,2026-09-06,5010,5090,11,8,6,5
+  12,2026-09-06,9000,9200,8,7,5.5,8
+  3,2026-09-06,700,820,18,9,7,6
+  12,2026-11-05,9000,9200,8.9,7,5.7,8.3
+  405,2026-12-20,1500,1512,12.25,13,5,4
+  `
+
+fn with_recording(weekends: Str, csv: Str, scene: fn()) {
+  job_text = recorded_job(weekends)
+  scenarios.run(main, autostart: false, files: [("job.json", job_text), ("runs.csv", csv)], scene)
+}
+
+fn expect_refused(options: Str, message: Str) {
+  expect run_command("job.json --svg a.svg {options}")
+    == CommandResult { exit_code: 2, stderr: "tamping: {message}\n" }
+  expect read_file("a.svg") is none
+}
+
+test "a recording is found from the job file's folder, wherever that leads" with scenarios {
+  (name, place) = each(
+    ("runs.csv", "north/runs.csv"),
+    ("2026/runs.csv", "north/2026/runs.csv"),
+    ("../runs.csv", "runs.csv"),
+    ("/data/runs.csv", "/data/runs.csv"),
+  )
+  job_text = recorded_job("").replace("runs.csv", name)
+  scenarios.run(
+    main,
+    autostart: false,
+    files: [("north/job.json", job_text), (place, runs)],
+    () => {
+      result = run_command("north/job.json")
+      expect result.stderr == "" and result.stdout.contains("3 faults: 0 planned, 3 can't be met.")
+    },
+  )
+}
+
+test "a recording that can't be read is refused" with scenarios {
+  with_job(recorded_job(""), () => expect_refused("", `"./runs.csv": no such file or folder`))
+}
+
+test "a recording can't be used with --seed, or replaced by the picture" with scenarios {
+  with_recording("", runs, () => {
+    expect_refused("--seed 1", "--seed can't be used with a recording")
+    for (file, name) in [("runs.csv", "the recording"), ("job.json", "the job file")] {
+      expect run_command("job.json --svg {file}")
+        == CommandResult { exit_code: 2, stderr: "tamping: the picture would replace {name}\n" }
+    }
+
+    expect read_file("runs.csv") == runs and read_file("job.json") == recorded_job("")
+  })
+}
+
+test "recorded faults that overlap are both named" with scenarios {
+  csv = `
+    fault,date,from_m,to_m,top,alignment,cant,twist
+    70,2026-09-06,5000,5101,11,8,6,5
+    70,2026-12-05,5000,5080,15.5,7.9,6.9,5.9
+    12,2026-12-05,5100,5200,9,7,6,9.5
+    `
+  with_recording("", csv, () => expect_refused("", "runs.csv: F70 and F12 overlap"))
+}
+
+test "a wrong row is refused, even if it wouldn't count" with scenarios {
+  csv = `
+    fault,date,from_m,to_m,top,alignment,cant,twist
+    3,2026-09-06,700,820,18,9,7,6
+
+    3,2026-11-14,tamped,,,,,
+    3,2026-09-06,700,820,18.2,9,7,6
+    70,2027-01-05,5000,5080,15.5,7.9,6.9,5.9
+    `
+  with_recording("", csv, () => {
+    expect_refused("", "runs.csv: line 5: F3 already has a reading on 2026-09-06")
+  })
+}
+
+test "`for` can't name a fault that's finished, or isn't in the recording" with scenarios {
+  number = each(3, 1)
+  with_recording("\{\"date\": \"2027-01-09\", \"hours\": 6, \"for\": [{number}]}", runs, () => {
+    expect_refused("", "job.json: F{number} isn't in the recording, or is finished")
+  })
+}

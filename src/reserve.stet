@@ -11,7 +11,12 @@ pub data Reserved {
 }
 
 // Takes the faults that the possession names out of `others`, which is what's left of `faults`.
-fn take_named(possession: Possession, faults: [Fault], edit others: List<Fault>) -> List<Fault> {
+fn take_named(
+  job: Job,
+  possession: Possession,
+  faults: [Fault],
+  edit others: List<Fault>,
+) -> List<Fault> {
   claim if possession.named.is_empty() { succeeds }
   claim if succeeds { are_named_by(result, possession) }
   claim if succeeds {
@@ -26,6 +31,8 @@ fn take_named(possession: Possession, faults: [Fault], edit others: List<Fault>)
       named.push(others.remove(at))
     } else if faults.any(fault => fault.number == number) {
       fail Invalid { message: "F{number} is named twice" }
+    } else if job.recording is not none {
+      fail Invalid { message: "F{number} isn't in the recording, or is finished" }
     } else {
       fail Invalid { message: "F{number} isn't one of the line's faults, for this seed" }
     }
@@ -73,7 +80,7 @@ pub fn Reserved.of(job: Job, faults: [Fault]) -> Reserved {
 
   var shifts = List<Shift>(), others = copy faults
   for possession in job.possessions {
-    named = take_named(possession, faults, edit others)
+    named = take_named(job, possession, faults, edit others)
     shifts.push(shift_for(job, possession, named))
   }
 
