@@ -26,7 +26,7 @@ Options is cli.Cli { job as "JOB" }
 
 // What's printed and what's drawn is a sound plan for the job that was read, and for all of the
 // faults on its line: those of its recording, if it has one.
-claim before report.write(given, planned) {
+claim before report.write(given, planned, finished) {
   any job.parse(_) returned parsed { identical(parsed, given) } and match given.recording {
     none => any survey.find_faults(length, _, surveyed) returned faults {
       length == given.length and surveyed == given.surveyed and planned.is_for(given, faults)
@@ -38,6 +38,7 @@ claim before report.write(given, planned) {
         and assumed == named.assumed
         and surveyed == time.date(given.surveyed)
         and planned.is_for(given, findings.faults)
+        and finished == findings.finished
     }
   }
 }
@@ -136,7 +137,7 @@ fn run(options: Options) {
     save_picture(file, options.job, picture.draw(given, planned))
   }
 
-  io.with_stdout(add => add(report.write(given, planned))) catch e {
+  io.with_stdout(add => add(report.write(given, planned, findings.finished))) catch e {
     fail Failure.write_failed("the report is incomplete: {e.text()}")
   }
 }

@@ -1,7 +1,7 @@
 // These tests run the real main on a simulated machine.
 import random
 import time
-import server/scenarios { CommandResult, read_file, run_command }
+import server/scenarios { CommandResult, read_file, run_command, write_file }
 import ./fault { Fault }
 import ./need { Need }
 import ./samples { survey_day }
@@ -513,5 +513,179 @@ test "`for` can't name a fault that's finished, or isn't in the recording" with 
   number = each(3, 1)
   with_recording("\{\"date\": \"2027-01-09\", \"hours\": 6, \"for\": [{number}]}", runs, () => {
     expect_refused("", "job.json: F{number} isn't in the recording, or is finished")
+  })
+}
+
+fn printed_for(arguments: Str) -> Text {
+  result = run_command(arguments)
+  expect result.exit_code == 0 and result.stderr == ""
+  result.stdout
+}
+
+const one_night = `{"date": "2027-01-23", "opens": "22:00", "hours": 1.85}`
+
+test "recorded faults are listed by number, and then planned" with scenarios {
+  with_recording(one_night, runs, () => {
+    expect printed_for("job.json") == """
+      Line
+      12,000 m surveyed on Mon 2027-01-04. 3 faults: 2 planned, 1 can't be met.
+
+      Recorded faults, in mm at the survey and mm a day (* is assumed)
+      F12, last read 2026-12-05: top 9.34 +0.012, alignment 8.35 +0.045*, cant 6.30 +0.010, twist 10.70 +0.040
+      F70, last read 2026-12-05: top 17.00 +0.050, alignment 9.25 +0.045*, cant 7.20 +0.010, twist 6.20 +0.010
+      F405, last read 2026-12-20: top 13.15 +0.060*, alignment 13.68 +0.045*, cant 5.60 +0.040*, twist 4.53 +0.035*
+      Tamped, and not read since: F3
+
+      Sat 2027-01-23 22:00 to Sat 2027-01-23 23:51: 1.82 of 1.85 h, 212 m tamped, 15,188 m travelled
+      Fault  From m  To m  Measure    Reaches its limit
+       F405    1500  1512  alignment  Wed 2027-02-24 16:00
+        F12    9000  9200  twist      Fri 2027-02-05 12:00
+
+      Can't be met (the hours are for that fault alone, from 00:00 on the day that's named)
+      Fault  From m  To m  Measure  Reaches its limit     Weekend needed  Hours  Why it isn't met
+        F70    5000  5090  top      Fri 2027-03-05 00:00  Sat 2027-02-27   0.76  those in time are full
+
+      Weekends to ask for, ready to add to the job file
+      \{ "date": "2027-02-27", "hours": 0.76, "for": [70] }
+
+      """
+  })
+}
+
+test "a weekend that's won for a recorded fault meets it" with scenarios {
+  won = `{"date": "2027-02-27", "hours": 0.76, "for": [70]}`
+  csv = "\u{feff}{runs.lines()[0]}\r\n{runs.lines()[1..].sorted().join("\r\n")}\r\n\r\n"
+  with_recording("{one_night}, {won}", csv, () => {
+    expect printed_for("job.json") == """
+      Line
+      12,000 m surveyed on Mon 2027-01-04. 3 faults: 3 planned, 0 can't be met.
+
+      Recorded faults, in mm at the survey and mm a day (* is assumed)
+      F12, last read 2026-12-05: top 9.34 +0.012, alignment 8.35 +0.045*, cant 6.30 +0.010, twist 10.70 +0.040
+      F70, last read 2026-12-05: top 17.00 +0.050, alignment 9.25 +0.045*, cant 7.20 +0.010, twist 6.20 +0.010
+      F405, last read 2026-12-20: top 13.15 +0.060*, alignment 13.68 +0.045*, cant 5.60 +0.040*, twist 4.53 +0.035*
+      Tamped, and not read since: F3
+
+      Sat 2027-01-23 22:00 to Sat 2027-01-23 23:51: 1.82 of 1.85 h, 212 m tamped, 15,188 m travelled
+      Fault  From m  To m  Measure    Reaches its limit
+       F405    1500  1512  alignment  Wed 2027-02-24 16:00
+        F12    9000  9200  twist      Fri 2027-02-05 12:00
+
+      Sat 2027-02-27 00:00 to Sat 2027-02-27 00:45: 0.76 of 0.76 h, 90 m tamped, 6,090 m travelled
+      Fault  From m  To m  Measure  Reaches its limit
+        F70    5000  5090  top      Fri 2027-03-05 00:00
+
+      """
+  })
+}
+
+test "a possession that closes just as a recorded measure equals its limit is too late"
+    with scenarios {
+  csv = `
+    fault,date,from_m,to_m,top,alignment,cant,twist
+    9,2026-11-05,3000,3100,5,5,5,9.3
+    9,2026-12-05,3000,3100,5.3,5.3,5.3,10.1
+    8,2027-01-04,3100,3101,14,11.5,10,8.5
+    `
+  with_recording(`{"date": "2027-02-13", "opens": "22:00", "hours": 8}`, csv, () => {
+    expect printed_for("job.json") == """
+      Line
+      12,000 m surveyed on Mon 2027-01-04. 2 faults: 1 planned, 1 can't be met.
+
+      Recorded faults, in mm at the survey and mm a day (* is assumed)
+      F8, last read 2027-01-04: top 14.00 +0.060*, alignment 11.50 +0.045*, cant 10.00 +0.040*, twist 8.50 +0.035*
+      F9, last read 2026-12-05: top 5.60 +0.010, alignment 5.60 +0.010, cant 5.60 +0.010, twist 10.90 +0.027
+
+      Sat 2027-02-13 22:00 to Sun 2027-02-14 06:00: 0.12 of 8.00 h, 1 m tamped, 2,201 m travelled
+      Fault  From m  To m  Measure  Reaches its limit
+         F8    3100  3101  top      Wed 2027-04-14 00:00
+
+      Can't be met (the hours are for that fault alone, from 00:00 on the day that's named)
+      Fault  From m  To m  Measure  Reaches its limit     Weekend needed  Hours  Why it isn't met
+         F9    3000  3100  twist    Sun 2027-02-14 06:00  Sat 2027-02-13   0.61  no possession ends in time
+
+      Weekends to ask for, ready to add to the job file
+      \{ "date": "2027-02-13", "hours": 0.61, "for": [9] }
+
+      """
+  })
+}
+
+test "a fault that came back is planned afresh, and one that's over its limit is unmet"
+    with scenarios {
+  csv = `
+    fault,date,from_m,to_m,top,alignment,cant,twist
+    1,2026-03-01,4000,4400,2,2,2,2
+    1,2026-06-06,tamped,,,,,
+    1,2026-10-03,tamped,,,,,
+    1,2026-08-01,4000,4400,19,3,3,3
+    1,2026-10-03,4100,4200,6,4,4,4
+    1,2027-01-01,4100,4210,8,4.09,4.08,3.5
+    2,2026-11-25,4300,4360,19,5,5,5
+    2,2026-12-25,4300,4360,20.5,5,5,5
+    20,2026-12-12,tamped,,,,,
+    6,2026-07-04,4150,4350,15,9,9,9
+    6,2026-07-05,tamped,,,,,
+    `
+  with_recording(`{"date": "2027-01-09", "hours": 6}`, csv, () => {
+    expect printed_for("job.json") == """
+      Line
+      12,000 m surveyed on Mon 2027-01-04. 2 faults: 1 planned, 1 can't be met.
+
+      Recorded faults, in mm at the survey and mm a day (* is assumed)
+      F1, last read 2027-01-01: top 8.07 +0.023, alignment 4.10 +0.001, cant 4.20 +0.040*, twist 3.61 +0.035*
+      F2, last read 2026-12-25: top 21.00 +0.050, alignment 5.45 +0.045*, cant 5.40 +0.040*, twist 5.35 +0.035*
+      Tamped, and not read since: F6, F20
+
+      Sat 2027-01-09 00:00 to Sat 2027-01-09 06:00: 0.77 of 6.00 h, 110 m tamped, 4,310 m travelled
+      Fault  From m  To m  Measure  Reaches its limit
+         F1    4100  4210  twist    Tue 2027-08-31 20:34
+
+      Can't be met (the hours are for that fault alone, from 00:00 on the day that's named)
+      Fault  From m  To m  Measure  Reaches its limit     Weekend needed         Hours  Why it isn't met
+         F2    4300  4360  top      Tue 2026-12-15 00:00  Sat 2026-12-12 (past)   0.54  no possession ends in time
+
+      Weekends to ask for, ready to add to the job file
+      None found for: F2
+
+      """
+  })
+}
+
+test "a recording with no rows has its heading, and nothing to plan" with scenarios {
+  with_recording("", runs.lines()[0], () => {
+    expect printed_for("job.json --svg a.svg") == """
+      Line
+      12,000 m surveyed on Mon 2027-01-04. 0 faults: 0 planned, 0 can't be met.
+
+      Recorded faults, in mm at the survey and mm a day (* is assumed)
+
+      """
+  })
+}
+
+test "pointing at a recorded fault gives its figures, and a finished one isn't drawn"
+    with scenarios {
+  with_recording(one_night, runs, () => {
+    lines = printed_for("job.json --svg a.svg").lines().filter(line => line.contains("last read"))
+    svg = read_file("a.svg") else panic("it's saved")
+    expect lines.size == 3 and not svg.contains("F3")
+    for line in lines {
+      (name, some(figures)) = line.cut(',') else panic("the name comes first")
+      expect svg.lines().any(group => {
+        group.contains("<title>{name}, ") and group.contains("{figures}</title>")
+      })
+    }
+  })
+}
+
+test "the order of the rows changes neither the report nor the picture" (seed: u64) with scenarios {
+  var rng = random.new(seed), lines = runs.lines()
+  rng.shuffle(edit lines[1..])
+  with_recording(one_night, runs, () => {
+    printed = printed_for("job.json --svg a.svg")
+    write_file("runs.csv", lines.join("\n"))
+    expect printed_for("job.json --svg b.svg") == printed
+    expect read_file("b.svg") == read_file("a.svg")
   })
 }

@@ -188,6 +188,10 @@ fn Picture.fault(self, entry: Entry, label_x: F64) -> Html {
     parts.push(cross(x, cross_y))
   }
 
+  if wording.recorded_figures(fault) is some(figures) {
+    outcome.add(" Recorded {wording.figures_key}, {figures}")
+  }
+
   place = "F{fault.number}, {fault.start} to {fault.end} m"
   group(entry.colour, "{place}: {limit_reached(@job, fault)}. {outcome}", parts)
 }

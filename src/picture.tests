@@ -1,8 +1,11 @@
 import random
+import ./fault { Forecast }
+import ./geometry { PerMeasure }
 import ./job { Possession }
 import ./plan
 import ./samples { fault_at, job_with, survey_day, weekend }
 import ./survey
+import ./trend { Trend }
 
 fn drawn(job: Job, faults: [Fault]) -> Text { draw(job, plan.make(job, faults)) }
 
@@ -32,6 +35,15 @@ test "a measure's bar shows its share of the limit, at the survey and when it's 
   // The twist is 6 mm of 12 at the survey, and 6.4375 mm two weeks later. A strip is 28 pixels
   // high.
   fault = group_for(drawn(one_weekend, [fault_at(9_900, 200, 192.0)]), 9_900)
+  expect fault.contains("<rect class='solid' x='595.5' y='209.0' width='9.0' height='14.0'/>")
+  expect fault.contains("<rect class='pale' x='595.5' y='208.0' width='9.0' height='15.0'/>")
+}
+
+test "a recorded fault has the same bars as a generated one that grows alike" {
+  trend = Trend { parts_per_mm: 32, at_survey: 192, per_day: 1, is_assumed: false }
+  forecast = Forecast.recorded(time.date(survey_day), PerMeasure<Trend>.by(_ => trend))
+  recorded = Fault { ..fault_at(9_900, 200, 192.0), forecast }
+  fault = group_for(drawn(one_weekend, [recorded]), 9_900)
   expect fault.contains("<rect class='solid' x='595.5' y='209.0' width='9.0' height='14.0'/>")
   expect fault.contains("<rect class='pale' x='595.5' y='208.0' width='9.0' height='15.0'/>")
 }

@@ -1,5 +1,5 @@
-// The plan as text: a table for each possession, one of the faults that can't be met, and the
-// weekends to ask for.
+// The plan as text: any recorded faults, a table for each possession, one of the faults that can't
+// be met, and the weekends to ask for.
 import printf
 import unicode { Align }
 import ./fault { Fault, are_apart }
@@ -59,6 +59,8 @@ fn unmet_section(job: Job, unmet: [Fault]) -> Text {
 
 fn numbers_of(faults: [Fault]) -> List<Int> { faults.map(fault => fault.number).sorted() }
 
+fn names_of(numbers: [Int]) -> Text { numbers.map(number => "F{number}").join(", ") }
+
 // An entry for a job file's weekends.
 fn request_line(request: Request) -> Text {
   numbers = numbers_of(request.faults).map(number => "{number}").join(", ")
@@ -69,17 +71,32 @@ fn request_section(requests: Requests) -> Text {
   var text = "Weekends to ask for, ready to add to the job file\n"
   for request in requests.weekends { text.add(request_line(request)) }
   if not requests.none_found.is_empty() {
-    names = numbers_of(requests.none_found).map(number => "F{number}")
-    text.add("None found for: {names.join(", ")}\n")
+    text.add("None found for: {names_of(numbers_of(requests.none_found))}\n")
   }
 
   text
 }
 
-pub fn write(job: Job, plan: Plan) -> Text uses nothing {
+fn recorded_section(plan: Plan, finished: [Int]) -> Text {
+  var text = "Recorded faults, {wording.figures_key}\n"
+  faults = plan.shifts.flat_map(shift => copy shift.faults) + plan.unmet
+  for fault in faults.sorted_by(fault => fault.number) {
+    figures = wording.recorded_figures(fault) else panic("a recording's faults are all recorded")
+    text.add("F{fault.number}, {figures}\n")
+  }
+
+  if not finished.is_empty() {
+    text.add("Tamped, and not read since: {names_of(finished)}\n")
+  }
+
+  text
+}
+
+pub fn write(job: Job, plan: Plan, finished: [Int] = []) -> Text uses nothing {
   proved require every shift in plan.shifts { are_apart(shift.faults) }
 
   var text = "{printf.replace_control_chars(job.name)}\n{wording.summary(job, plan)}\n"
+  if job.recording is not none { text.add("\n{recorded_section(plan, finished)}") }
   for shift in plan.shifts { text.add("\n{shift_section(job, shift)}") }
   if not plan.unmet.is_empty() {
     text.add("\n{unmet_section(job, plan.unmet)}")

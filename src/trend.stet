@@ -1,6 +1,7 @@
 // How a recorded measure grows. Readings are decimals and rates are fractions of them, so this is
 // all in whole numbers, and nothing is rounded until it's shown.
 import ./geometry { ExactLimit, Measure, PerMeasure }
+import ./job { Hundredths, Thousandths }
 
 const micros_per_day = 86_400_000_000
 const limit_units_per_mm = 1_000_000_000_000_000
@@ -47,6 +48,16 @@ pub fn first_to_reach(trends: PerMeasure<Trend>, limits: PerMeasure<ExactLimit>)
   }
 
   first
+}
+
+// In millimetres at the survey, rounded up.
+pub fn Trend.size(self) -> Hundredths {
+  Hundredths.units((100 * @at_survey).ceil_div(@parts_per_mm))
+}
+
+// In millimetres a day, rounded up.
+pub fn Trend.growth(self) -> Thousandths {
+  Thousandths.units((1_000 * @per_day).ceil_div(@parts_per_mm))
 }
 
 // This is rounded, so it's only for drawing.

@@ -1,5 +1,7 @@
-// How times and totals are written, in the report and the picture alike.
+// How times, totals and readings are written, in the report and the picture alike.
 import time
+import ./fault { Fault }
+import ./geometry { Measure }
 import ./job { Job, hundredth_of_an_hour }
 import ./need { Need, Weekend }
 import ./plan { Plan }
@@ -44,6 +46,19 @@ pub fn needed_weekend(need: Need) -> Text {
     :far_off(date) => "{weekend_day(date)} (after 2999)"
     :none_long_enough => "more than a weekend"
   }
+}
+
+pub const figures_key = "in mm at the survey and mm a day (* is assumed)"
+
+// Returns none for a generated fault.
+pub fn recorded_figures(fault: Fault) -> Text? {
+  :recorded(last_read, trends) = fault.forecast else return none
+  figures = Measure.all.map(measure => {
+    trend = trends.get(measure)
+    "{measure.name} {trend.size()} +{trend.growth()}{if trend.is_assumed { "*" } else { "" }}"
+  })
+
+  "last read {last_read}: {figures.join(", ")}"
 }
 
 pub fn summary(job: Job, plan: Plan) -> Text {
