@@ -689,3 +689,15 @@ test "the order of the rows changes neither the report nor the picture" (seed: u
     expect read_file("b.svg") == read_file("a.svg")
   })
 }
+
+const recorded_example: Str = embed "../examples/kirkholm.json"
+const recorded_example_runs: Str = embed "../examples/kirkholm.csv"
+
+test "the example with a recording runs" with scenarios {
+  scenarios.run(
+    main,
+    autostart: false,
+    files: [("job.json", recorded_example), ("kirkholm.csv", recorded_example_runs)],
+    () => expect printed_for("job.json").contains("3 faults: 2 planned, 1 can't be met."),
+  )
+}
