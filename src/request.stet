@@ -11,7 +11,8 @@ pub type Request {
   pub readonly hours: Hundredths,
   pub readonly faults: List<Fault>,
   trip: Trip,
-  free_until: Moment,  // the end of Monday, unless a possession on offer comes first
+  // The end of Monday, unless a possession on offer or one of its faults' limits comes first.
+  free_until: Moment,
 }
 
 pub data Requests {
@@ -38,6 +39,7 @@ spec fn Request.is_for(self, job: Job) -> Bool {
     and every other in job.possessions {
       @free_until <= other.opens or other.closes <= @date.start_of_day()
     }
+    and every fault in @faults { fault.is_within(job.limits, @free_until) }
     and @trip.work == total_length(@faults)
     and @trip.low == lowest(job.tamper.depot, @faults)
     and @trip.high == highest(job.tamper.depot, @faults)
@@ -73,9 +75,7 @@ fn Request.new(job: Job, date: Day) -> Request {
 fn Request.can_take(self, job: Job, fault: Fault) -> Bool {
   hours = @trip.including(fault).hours(job.tamper)
   closes = @date.start_of_day() + hundredth_of_an_hour * hours.units
-  closes <= @free_until
-    and fault.is_within(job.limits, closes)
-    and @faults.all(other => other.is_within(job.limits, closes))
+  closes <= @free_until and fault.is_within(job.limits, closes)
 }
 
 fn Request.add(edit self, job: Job, fault: Fault) {
@@ -84,6 +84,7 @@ fn Request.add(edit self, job: Job, fault: Fault) {
 
   @trip = @trip.including(fault)
   @hours = @trip.hours(job.tamper)
+  @free_until = min(@free_until, fault.deadline(job.limits) - 1s)
   @faults.push(fault)
 }
 
