@@ -76,7 +76,12 @@ fn recorded_with(trend: fn(Measure) -> Trend) -> Fault {
 }
 
 fn trend_of(at_survey: Int, per_day: Int, parts_per_mm: Int) -> Trend {
-  Trend { parts_per_mm, at_survey, per_day, is_assumed: false }
+  Trend {
+    parts_per_mm: u32(parts_per_mm),
+    at_survey: u32(at_survey),
+    per_day: u16(per_day),
+    is_assumed: false,
+  }
 }
 
 fn all_at(limit: F64) -> Limits { Limits(Geometry.by(_ => limit)) }

@@ -57,7 +57,12 @@ fn trend_of(
     fail Invalid { message: "F{latest.fault}'s {measure.name} is over 100 mm by the survey" }
   }
 
-  Trend { parts_per_mm, at_survey, per_day: rate.rise, is_assumed: shown is none }
+  Trend {
+    parts_per_mm: u32(parts_per_mm),
+    at_survey: u32(at_survey),
+    per_day: u16(rate.rise),
+    is_assumed: shown is none,
+  }
 }
 
 // `readings` are those of one fault that count.

@@ -7,22 +7,21 @@ const micros_per_day = 86_400_000_000
 const limit_units_per_mm = 1_000_000_000_000_000
 
 // A rate is some hundredths of a millimetre over some days, and a job's dates are under 402,000
-// days apart.
-type PartsPerMillimetre = Int where 1 <= it <= 40_200_000
-type Parts = Int where 0 <= it <= 4_020_000_000
-type DailyParts = Int where 1 <= it <= 10_000
+// days apart. The types are narrow because the search copies faults, and slows if they're larger.
+type PartsPerMillimetre = u32 where 1 <= it <= 40_200_000
+type DailyParts = u16 where 1 <= it <= 10_000
 
 // A part is whatever fraction of a millimetre makes both the size and the growth whole. The ranges
 // are those of a generated fault: up to 100 mm, and from 0.001 to 10 mm a day.
 pub data Trend {
   parts_per_mm: PartsPerMillimetre,
-  at_survey: Parts,
+  at_survey: u32,
   per_day: DailyParts,
   is_assumed: Bool,
 }
-  where at_survey <= 100 * parts_per_mm,
-    parts_per_mm <= 1_000 * per_day,
-    per_day <= 10 * parts_per_mm
+  where at_survey <= 100 * Int(parts_per_mm),
+    parts_per_mm <= 1_000 * Int(per_day),
+    per_day <= 10 * Int(parts_per_mm)
 
 // `elapsed` is the time since the survey.
 pub fn Trend.is_below(self, limit: ExactLimit, elapsed: Duration) -> Bool {
@@ -52,12 +51,12 @@ pub fn first_to_reach(trends: PerMeasure<Trend>, limits: PerMeasure<ExactLimit>)
 
 // In millimetres at the survey, rounded up.
 pub fn Trend.size(self) -> Hundredths {
-  Hundredths.units((100 * @at_survey).ceil_div(@parts_per_mm))
+  Hundredths.units((100 * Int(@at_survey)).ceil_div(@parts_per_mm))
 }
 
 // In millimetres a day, rounded up.
 pub fn Trend.growth(self) -> Thousandths {
-  Thousandths.units((1_000 * @per_day).ceil_div(@parts_per_mm))
+  Thousandths.units((1_000 * Int(@per_day)).ceil_div(@parts_per_mm))
 }
 
 // This is rounded, so it's only for drawing.
