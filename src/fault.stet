@@ -3,7 +3,7 @@ part proofs/apart
 
 import time { Date }
 import ./geometry { Geometry, Limits, Measure, PerMeasure }
-import ./trend { Trend, first_to_reach }
+import ./trend { Trend, are_below, first_to_reach }
 
 // 10,000 km is longer than any railway line.
 pub type Chainage = Int where 0 <= it <= 10_000_000
@@ -37,8 +37,12 @@ pub data Fault {
 
 pub fn Fault.length(self) -> Int { @end - @start }
 
+fn Fault.days_until(self, moment: Moment) -> F64 {
+  (moment - @surveyed).float_seconds() / seconds_per_day
+}
+
 pub fn Fault.measures_at(self, moment: Moment) -> Geometry {
-  days = (moment - @surveyed).float_seconds() / seconds_per_day
+  days = @days_until(moment)
   match @forecast {
     :generated(measures, growth) => measures + growth * days
     :recorded(_, trends) => Geometry.by(measure => trends.get(measure).size_after(days))
@@ -57,12 +61,10 @@ pub fn Fault.is_within(self, limits: Limits, moment: Moment) -> Bool {
     }
   }
 
-  :recorded(_, trends) = @forecast else return @measures_at(moment).is_below(limits.mm)
-  elapsed = moment - @surveyed
-  trends.top.is_below(limits.exact.top, elapsed)
-    and trends.alignment.is_below(limits.exact.alignment, elapsed)
-    and trends.cant.is_below(limits.exact.cant, elapsed)
-    and trends.twist.is_below(limits.exact.twist, elapsed)
+  match @forecast {
+    :generated(measures, growth) => (measures + growth * @days_until(moment)).is_below(limits.mm)
+    :recorded(_, trends) => are_below(trends, limits.exact, moment - @surveyed)
+  }
 }
 
 // A fault never gets better by itself.

@@ -29,6 +29,14 @@ pub fn Trend.is_below(self, limit: ExactLimit, elapsed: Duration) -> Bool {
   size * limit_units_per_mm < i128(limit.units) * @parts_per_mm * micros_per_day
 }
 
+pub fn are_below(
+  trends: PerMeasure<Trend>,
+  limits: PerMeasure<ExactLimit>,
+  elapsed: Duration,
+) -> Bool {
+  Measure.all.all(measure => trends.get(measure).is_below(limits.get(measure), elapsed))
+}
+
 // Whether it reaches its limit before the other reaches its own, by however little.
 fn Trend.is_sooner(self, limit: ExactLimit, other: Trend, other_limit: ExactLimit) -> Bool {
   @headroom(limit) * other.per_day < other.headroom(other_limit) * @per_day
