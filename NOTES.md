@@ -81,5 +81,6 @@
   weekend outside that is drawn in the margin, so only the text gives its date.
 - A ring that would touch its cross is drawn just above it, and so a little early. The cross moves
   down only where the ring would otherwise leave the chart, or where both are in a margin.
+- Recorded faults' labels are kept between the ends of the line, however crowded an end is.
 - A fault's line breaks off where it would run through the "Depot" label.
 - `--svg` refuses to replace the job file or its recording.

@@ -100,3 +100,11 @@ pub fn spread(wanted: [F64], room: F64) -> List<F64> {
 
   List.filled_by(wanted.size, at => (forward[at] + back[at]) / 2.0)
 }
+
+// Moves labels that `spread` has parted until none is beyond an end of the line.
+pub fn Layout.within_plot(self, label_xs: [F64]) -> List<F64> {
+  List.filled_by(label_xs.size, at => {
+    (before, after) = (F64(at), F64(label_xs.size - 1 - at))
+    label_xs[at].clamp(left + label_room * before, @right - label_room * after)
+  })
+}

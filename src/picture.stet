@@ -258,7 +258,10 @@ pub fn draw(job: Job, plan: Plan) -> Text uses nothing {
     parts.push(picture.weekend(shift, weekend_colour(at), label_ys[at]))
   }
 
-  label_xs = spread(entries.map(entry => picture.middle(entry.fault)), label_room)
+  // Unlike generated faults, recorded ones can crowd an end of the line enough to push their labels
+  // out of the picture.
+  var label_xs = spread(entries.map(entry => picture.middle(entry.fault)), label_room)
+  if job.recording is not none { label_xs = layout.within_plot(label_xs) }
   for at, entry in entries { parts.push(picture.fault(entry, label_xs[at])) }
 
   key_y = layout.chart_bottom + overflow_height + 40.0

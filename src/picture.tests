@@ -1,7 +1,7 @@
 import random
 import ./fault { Forecast }
 import ./geometry { PerMeasure }
-import ./job { Possession }
+import ./job { AssumedGrowth, Possession, Recording }
 import ./plan
 import ./samples { fault_at, job_with, survey_day, weekend }
 import ./survey
@@ -223,4 +223,17 @@ test "no fault's line runs through the depot's label, wherever that is" (seed: u
   // Some are planned, some unmet, and some over their limits at the survey.
   faults = List.filled_by(80, at => fault_at(250 * at + rng.below(200), 20, F64(rng.below(40) - 9)))
   expect lines_through_depot(drawn(job, faults)) == []
+}
+
+test "a recording's labels stay apart and over the line, however its faults crowd" (seed: u64) {
+  var rng = random.new(seed)
+  recording = Recording { file: "runs.csv", assumed: PerMeasure<AssumedGrowth>.by(_ => 1) }
+  starts = List.filled_by(rng.below(100), at => [0, 10_000, 19_900][rng.below(3)] + at).sorted()
+  svg = drawn(Job { ..one_weekend, recording }, starts.map(start => fault_at(start, 1, 20.0)))
+
+  // A label's leader is the first line in its group.
+  xs = starts.map(start => attribute(group_for(svg, start), "x1"))
+  right = Layout.new(one_weekend, starts.size).right
+  expect xs.all(x => left <= x <= right)
+  for at in 1..xs.size { expect xs[at] - xs[at - 1] > label_room - 0.2 }
 }
