@@ -29,7 +29,10 @@ Options is cli.Cli { job as "JOB" }
 claim before report.write(given, planned, finished) {
   any job.parse(_) returned parsed { identical(parsed, given) } and match given.recording {
     none => any survey.find_faults(length, _, surveyed) returned faults {
-      length == given.length and surveyed == given.surveyed and planned.is_for(given, faults)
+      length == given.length
+        and surveyed == given.surveyed
+        and planned.is_for(given, faults)
+        and finished.is_empty()
     }
     some(named) => any recording.find_faults(taken, assumed, surveyed) returned findings {
       any rows.parse(_, length, last_day) returned parsed {

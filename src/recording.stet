@@ -1,7 +1,7 @@
 // Turns a recording's rows into the faults to plan.
 import time { Date }
-import ./fault { Fault }
-import ./geometry { Measure, PerMeasure }
+import ./fault { Fault, are_along_the_line }
+import ./geometry { ExactLimit, Measure, PerMeasure }
 import ./job { AssumedGrowth, Day, Invalid }
 import ./rows { Reading, Rows }
 import ./trend { Trend }
@@ -19,9 +19,81 @@ const fastest_rate = Rate { rise: 1_000, days: 1 }
 
 fn Rate.is_below(self, other: Rate) -> Bool { @rise * other.days < other.rise * @days }
 
+spec fn rise_between(earlier: Reading, latest: Reading, measure: Measure) -> Int {
+  latest.sizes.get(measure).units - earlier.sizes.get(measure).units
+}
+
+spec fn days_apart(earlier: Date, later: Date) -> Int { later.day_number() - earlier.day_number() }
+
+// Whether the trend passes through the latest reading. It only ever rises from there.
+spec fn starts_at(trend: Trend, latest: Reading, measure: Measure, surveyed: Date) -> Bool {
+  100 * (trend.at_survey - trend.per_day * days_apart(latest.date, surveyed))
+    == latest.sizes.get(measure).units * trend.parts_per_mm
+}
+
+// Once a measure has been read at its limit, no later time is taken to be soon enough.
+pub proof fn never_below_reading(
+  trend: Trend,
+  latest: Reading,
+  measure: Measure,
+  surveyed: Day,
+  limit: ExactLimit,
+  moment: Moment,
+) {
+  require starts_at(trend, latest, measure, surveyed), moment >= latest.date.start_of_day()
+  require limit.units <= latest.sizes.get(measure).units * 10_000_000_000_000
+  claim not trend.is_below(limit, moment - surveyed.start_of_day())
+}
+
+// Whether the trend is at least as steep as the growth from an earlier reading to the latest.
+spec fn keeps_up(trend: Trend, earlier: Reading, latest: Reading, measure: Measure) -> Bool {
+  earlier.date >= latest.date
+    or rise_between(earlier, latest, measure) * trend.parts_per_mm
+      <= 100 * trend.per_day * days_apart(earlier.date, latest.date)
+}
+
+// Whether the fault covers all of these readings, and its forecast understates none of them.
+spec fn is_true_to(fault: Fault, readings: [Reading], surveyed: Date) -> Bool {
+  :recorded(last_read, trends) = fault.forecast else return false
+  fault.surveyed == surveyed.start_of_day()
+    and every reading in readings {
+      reading.date <= last_read and fault.start <= reading.start and reading.end <= fault.end
+    }
+    and any latest in readings {
+      latest.date == last_read and every measure: Measure {
+        trend = trends.get(measure)
+        starts_at(trend, latest, measure, surveyed)
+          and every earlier in readings { keeps_up(trend, earlier, latest, measure) }
+      }
+    }
+}
+
+spec fn counts(reading: Reading, rows: Rows) -> Bool {
+  every tamping in rows.tampings {
+    tamping.fault != reading.fault or tamping.date <= reading.date
+  }
+}
+
+spec fn readings_that_count(rows: Rows, number: Int) -> [Reading] {
+  rows.readings.filter(reading => reading.fault == number and counts(reading, rows))
+}
+
+spec fn is_mentioned(rows: Rows, number: Int) -> Bool {
+  any reading in rows.readings { reading.fault == number }
+    or any tamping in rows.tampings { tamping.fault == number }
+}
+
 // Returns the steepest rate from an earlier reading to the latest, unless there's none that's as
 // steep as the slowest rate.
 fn steepest_rate(readings: [Reading], latest: Reading, measure: Measure) -> Rate? {
+  claim if result is some(rate) { rate.days > 0 and not rate.is_below(slowest_rate) }
+  claim every reading in readings {
+    rate = result else slowest_rate
+    reading.date >= latest.date
+      or rise_between(reading, latest, measure) * rate.days
+        <= rate.rise * days_apart(reading.date, latest.date)
+  }
+
   var steepest: Rate? = none
   for reading in readings {
     if reading.date >= latest.date { continue }
@@ -43,6 +115,11 @@ fn trend_of(
   assumed: AssumedGrowth,
   surveyed: Day,
 ) -> Trend {
+  claim if succeeds { starts_at(result, latest, measure, surveyed) }
+  claim if succeeds {
+    every earlier in readings { keeps_up(result, earlier, latest, measure) }
+  }
+
   // Thousandths of a millimetre in a day are hundredths in ten.
   shown = steepest_rate(readings, latest, measure)
   rate = shown else Rate { rise: assumed.units, days: 10 }
@@ -67,6 +144,11 @@ fn trend_of(
 
 // `readings` are those of one fault that count.
 fn fault_from(readings: [Reading], assumed: PerMeasure<AssumedGrowth>, surveyed: Day) -> Fault {
+  claim if succeeds { is_true_to(result, readings, surveyed) }
+  claim if succeeds {
+    any reading in readings { reading.fault == result.number }
+  }
+
   latest = readings.max_by(reading => reading.date) else panic("a fault has a reading")
   var start = latest.start, end = latest.end
   for reading in readings {
@@ -89,6 +171,14 @@ fn fault_from(readings: [Reading], assumed: PerMeasure<AssumedGrowth>, surveyed:
 
 // Returns the date of each fault's latest tamping, by its number.
 fn last_tampings(rows: Rows) -> Map<Int, Date> {
+  claim every tamping in rows.tampings {
+    result.get(tamping.fault) is some(date) and tamping.date <= date
+  }
+
+  claim every number, date in result {
+    any tamping in rows.tampings { tamping.fault == number and tamping.date == date }
+  }
+
   var dates = Map<Int, Date>()
   for tamping in rows.tampings {
     dates[tamping.fault] = max(tamping.date, dates.get(tamping.fault) else tamping.date)
@@ -97,7 +187,94 @@ fn last_tampings(rows: Rows) -> Map<Int, Date> {
   dates
 }
 
+// The readings that count, by their fault's number.
+type ByFault = Map<Int, List<Reading>>
+
+fn counted_by_fault(rows: Rows) -> ByFault {
+  claim every number: Int {
+    result.has(number) == not readings_that_count(rows, number).is_empty()
+  }
+
+  claim every number, readings in result { identical(readings, readings_that_count(rows, number)) }
+
+  tamped = last_tampings(rows)
+  var by_fault = ByFault()
+  for at, reading in rows.readings {
+    invariant every number: Int {
+      so_far = rows.readings[..at].filter(other => other.fault == number and counts(other, rows))
+      if by_fault.get(number) is some(readings) {
+        identical(readings, so_far) and not so_far.is_empty()
+      } else {
+        so_far.is_empty()
+      }
+    }
+
+    if tamped.get(reading.fault) is some(date) and reading.date < date { continue }
+    by_fault.get_or_insert(reading.fault, []).push(reading)
+  }
+
+  by_fault
+}
+
+// Takes them by number and date, so that not even a refusal depends on the order of the rows.
+fn faults_from(
+  by_fault: ByFault,
+  assumed: PerMeasure<AssumedGrowth>,
+  surveyed: Day,
+) -> List<Fault> {
+  proved require every number, readings in by_fault {
+    every reading in readings { reading.fault == number }
+  }
+
+  claim if succeeds {
+    every number: Int {
+      result.count(fault => fault.number == number) == if by_fault.has(number) { 1 } else { 0 }
+    }
+  }
+
+  claim if succeeds {
+    every fault in result {
+      by_fault.get(fault.number) is some(readings) and is_true_to(fault, readings, surveyed)
+    }
+  }
+
+  numbers = by_fault.keys().sorted()
+  var faults = List<Fault>()
+  for at, number in numbers {
+    invariant every other: Int {
+      faults.count(fault => fault.number == other) == numbers[..at].count_of(other)
+    }
+
+    invariant every fault in faults {
+      by_fault.get(fault.number) is some(readings) and is_true_to(fault, readings, surveyed)
+    }
+
+    readings = by_fault[number].sorted_by(reading => reading.date)
+    faults.push(fault_from(readings, assumed, surveyed))
+  }
+
+  faults
+}
+
+fn finished_in(rows: Rows, by_fault: ByFault) -> List<Int> {
+  claim every number: Int {
+    is_tamped = any tamping in rows.tampings { tamping.fault == number }
+    result.count_of(number) == if is_tamped and not by_fault.has(number) { 1 } else { 0 }
+  }
+
+  var finished = List<Int>()
+  for number, _ in last_tampings(rows) {
+    if not by_fault.has(number) { finished.push(number) }
+  }
+
+  finished.sorted()
+}
+
 fn along_the_line(faults: [Fault]) -> List<Fault> {
+  claim if succeeds {
+    is_permutation(result, faults) and are_along_the_line(result)
+  }
+
   sorted = faults.sorted_by(fault => fault.start)
   for at in 1..sorted.size {
     if sorted[at].start < sorted[at - 1].end {
@@ -110,19 +287,27 @@ fn along_the_line(faults: [Fault]) -> List<Fault> {
 
 pub fn find_faults(rows: Rows, assumed: PerMeasure<AssumedGrowth>, surveyed: Day) -> Findings
     uses nothing {
-  tamped = last_tampings(rows)
-  counted = rows.readings.filter(reading => {
-    tamped.get(reading.fault) is not some(date) or reading.date >= date
-  })
-
-  // They're taken by number and date, so that not even a refusal depends on the order of the rows.
-  by_fault = counted.group_by(reading => Int(reading.fault))
-  var faults = List<Fault>()
-  for number in by_fault.keys().sorted() {
-    readings = by_fault[number].sorted_by(reading => reading.date)
-    faults.push(fault_from(readings, assumed, surveyed))
+  // Each number in the recording is either one fault or finished, and no other is made up.
+  claim if succeeds {
+    every number: Int {
+      result.faults.count(fault => fault.number == number) + result.finished.count_of(number)
+        == if is_mentioned(rows, number) { 1 } else { 0 }
+    }
   }
 
-  finished = tamped.keys().filter(number => not by_fault.has(number))
-  Findings { faults: along_the_line(faults), finished: finished.sorted() }
+  claim if succeeds {
+    every number in result.finished { readings_that_count(rows, number).is_empty() }
+  }
+
+  claim if succeeds {
+    every fault in result.faults {
+      is_true_to(fault, readings_that_count(rows, fault.number), surveyed)
+    }
+  }
+
+  claim if succeeds { are_along_the_line(result.faults) }
+
+  by_fault = counted_by_fault(rows)
+  faults = faults_from(by_fault, assumed, surveyed)
+  Findings { faults: along_the_line(faults), finished: finished_in(rows, by_fault) }
 }

@@ -1,6 +1,6 @@
 // The weekends to ask for, so that the faults which the plan can't meet would be met.
 import time { Date }
-import ./fault { Fault }
+import ./fault { Fault, only_worsens }
 import ./job { Day, Hundredths, Job, can_ask_for, end_of_monday, hundredth_of_an_hour }
 import ./need { Need }
 import ./shift { Trip, can_treat_in, highest, lowest, total_length }
@@ -82,10 +82,22 @@ fn Request.add(edit self, job: Job, fault: Fault) {
   proved require @is_for(job) and @can_take(job, fault)
   claim @is_for(job) and @date == old @date and identical(@faults, old @faults + [fault])
 
+  spec before = @free_until
   @trip = @trip.including(fault)
   @hours = @trip.hours(job.tamper)
   @free_until = min(@free_until, fault.deadline(job.limits) - 1s)
   @faults.push(fault)
+
+  spec closes = @date.start_of_day() + 36s * @hours.units
+  prove closes < fault.deadline(job.limits)
+  prove closes <= @free_until
+  prove every other in @faults { other.is_within(job.limits, @free_until) } by {
+    only_worsens(other, job.limits, @free_until, before)
+  }
+
+  prove every other in @faults { other.is_within(job.limits, closes) } by {
+    only_worsens(other, job.limits, closes, @free_until)
+  }
 }
 
 // Returns an empty request for each weekend from the survey until `last`.

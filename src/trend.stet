@@ -25,6 +25,11 @@ pub data Trend {
 
 // `elapsed` is the time since the survey.
 pub fn Trend.is_below(self, limit: ExactLimit, elapsed: Duration) -> Bool {
+  // at_survey + per_day * days < limit * parts_per_mm, multiplied out so that nothing is rounded.
+  claim result
+    == ((@at_survey * 86_400_000_000 + @per_day * elapsed.micros()) * 1_000_000_000_000_000
+      < limit.units * @parts_per_mm * 86_400_000_000)
+
   size = i128(@at_survey) * micros_per_day + i128(@per_day) * elapsed.micros()
   size * limit_units_per_mm < i128(limit.units) * @parts_per_mm * micros_per_day
 }
