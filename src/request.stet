@@ -95,9 +95,7 @@ fn Request.add(edit self, job: Job, fault: Fault) {
     only_worsens(other, job.limits, @free_until, before)
   }
 
-  prove every other in @faults { other.is_within(job.limits, closes) } by {
-    only_worsens(other, job.limits, closes, @free_until)
-  }
+  prove every other in @faults { other.is_within(job.limits, closes) }
 }
 
 // Returns an empty request for each weekend from the survey until `last`.
