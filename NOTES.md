@@ -17,7 +17,7 @@
    "(past)" or "(after 2999)", a job file takes it and its hours, in place of any possession that it
    overlaps. It's marked "(past)" only if no possession that a job file takes could meet the fault.
 6. Faults lie on the line, at whole metres of chainage, and never overlap.
-7. The same job always gives the same faults, plan and picture.
+7. The same job and recording always give the same faults, plan and picture.
 8. A fault that's named in `for` is treated in that possession, or the job is refused.
 9. If any or all of the printed weekends to ask for are added to the job, it's accepted, and every fault
    that they name is met.
@@ -41,9 +41,11 @@
 - Each recorded measure grows from its latest reading, at the steepest rate from any earlier reading
   that counts to that one. With none, or if that's under 0.001 mm a day, it takes the assumed growth.
 - The measure that's named for a recorded fault is the first to reach its limit, by however little. If
-  measures tie, it's the first in the header. A limit is taken as it's written, to 15 digits.
+  measures tie, it's the first in the header. A limit is taken as it's written, to 15 digits or places.
 - A recording's dates are in the years 1900 to 2999, like a job's. Its cells may be quoted, but not
   padded with spaces. A line of just spaces is blank, and blank lines may come before the header.
+- A recording's name may have `..` in it, or be an absolute path. A job file that names one is read
+  twice, so it can't be a pipe.
 - A wrong line of a recording is reported before anything that's wrong with a fault.
 - One tamping puts all of a fault's measures right, and the fault doesn't come back.
 - There's one depot. The tamper leaves it when a possession opens, and is back there when it closes.
