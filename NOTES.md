@@ -1,9 +1,7 @@
 # Notes
 
 ## Open questions about the spec
-- **Should a steep rise between two earlier readings count?** Here it doesn't: a rate is always taken
-  to the latest reading, as the owner laid down. So readings of 8, 8.9 and 9 mm, at 0, 60 and 90 days,
-  give 0.012 mm a day, although the first two show 0.015. Rule 12 is read in that sense.
+None.
 
 ## Rules that must always hold
 1. A scheduled fault is treated in a possession that ends before any of its measures reaches its limit.
@@ -27,6 +25,8 @@
     it did from any earlier reading that counts to that one.
 13. The order of a recording's rows never changes the plan or the picture.
 14. Rounding never moves a recorded fault's deadline.
+15. Every weekend to ask for lasts a whole number of booking steps.
+16. The booking step never changes what the possessions on offer treat.
 
 ## Other rules
 - A measure that equals its limit has reached it. Measures grow at a steady rate, from 00:00 on the day
@@ -40,6 +40,9 @@
   may be 1 m long, and may touch another. A finished fault overlaps nothing.
 - Each recorded measure grows from its latest reading, at the steepest rate from any earlier reading
   that counts to that one. With none, or if that's under 0.001 mm a day, it takes the assumed growth.
+- A rate is always taken to the latest reading, so a steep rise between two earlier ones doesn't count.
+  Readings of 8, 8.9 and 9 mm, at 0, 60 and 90 days, give 0.012 mm a day, although the first two show
+  0.015.
 - The measure that's named for a recorded fault is the first to reach its limit, by however little. If
   measures tie, it's the first in the header. A limit is taken as it's written, to 15 digits or places.
 - A recording's dates are in the years 1900 to 2999, like a job's. Its cells may be quoted, but not
@@ -69,9 +72,13 @@
 - The weekends to ask for are worked out from the latest back. A weekend's candidates are the unmet
   faults that need it without a mark, and those carried from the weekend after, the most urgent first.
   Its possession opens at 00:00 on the Saturday, or on the Sunday of the survey, and lasts the fewest
-  hours, to two places, that treat its faults in one trip. A candidate joins if the possession would
-  then close before all of its faults' limits and by the end of Monday, and overlap none on offer.
-  Otherwise it's carried to the weekend before, unless all of that weekend is before the survey.
+  whole booking steps that treat its faults in one trip. A candidate joins if the possession, with all
+  of its last step, would then close before all of its faults' limits and by the end of Monday, and
+  overlap none on offer. Otherwise it's carried to the weekend before, unless all of that weekend is
+  before the survey.
+- The booking step plays no part in the "Can't be met" table, the picture or the hours that a `for`
+  needs. So a fault may be asked for earlier than the weekend that it needs, or be under "None found
+  for", because its exact hours fit there and whole steps don't.
 - A weekend to ask for never opens later than 00:00. So a weekend whose possession on offer opens at
   00:00 on the Saturday gets no line, even if its Sunday is free.
 - A fault that's due early on a Saturday joins its own weekend first, and that possession then has to
