@@ -15,6 +15,8 @@ pub type Hundredths = Decimal(2)
 pub type Hours = Hundredths where 0 < it <= 72
 pub const hundredth_of_an_hour = 36s
 
+pub type BookingStep = Hundredths where 0.01 <= it <= 24  // in hours
+
 pub type Thousandths = Decimal(3)
 pub type AssumedGrowth = Thousandths where 0.001 <= it <= 10  // in millimetres a day
 
@@ -45,6 +47,7 @@ pub data Job {
   tamper: Tamper,
   limits: Limits,
   possessions: List<Possession>,  // in order of time
+  booking_step: BookingStep,      // of the weekends to ask for
 }
 
 pub fn Job.survey_day(self) -> Day {
@@ -62,6 +65,7 @@ data JobFile {
   tamper: TamperEntry,
   limits_mm: Geometry,
   weekends: List<WeekendEntry>,
+  booking_step_hours: json.RawJson?,  // As a Decimal, it would be taken in quotes too.
 }
 
 data TamperEntry {
@@ -173,6 +177,14 @@ fn read_recording(file: JobFile) -> Recording? {
   Recording { file: name, assumed }
 }
 
+fn read_booking_step(given: json.RawJson?) -> BookingStep {
+  text = given?.text() else return 0.01
+  if not text.starts_with(`"`) and json.try_decode<BookingStep>(text) is some(step) { return step }
+  fail Invalid {
+    message: "booking_step_hours must be a number from 0.01 to 24, to two places at most",
+  }
+}
+
 // Reads a job file's JSON.
 pub fn parse(source: [u8]) -> Job uses nothing {
   file = json.decode_strict<JobFile>(source) catch e { fail Invalid { message: "{e}" } }
@@ -194,5 +206,6 @@ pub fn parse(source: [u8]) -> Job uses nothing {
     tamper: read_tamper(file.tamper, file.length_m),
     limits: Limits(file.limits_mm),
     possessions: read_possessions(file.weekends, file.surveyed),
+    booking_step: read_booking_step(file.booking_step_hours),
   }
 }

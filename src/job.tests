@@ -35,6 +35,7 @@ test "a job is read, with its possessions in order" {
       },
       Possession { opens: moment("2027-01-17T00:00"), closes: moment("2027-01-17T06:15") },
     ],
+    booking_step: 0.01,
   }
 }
 
@@ -91,4 +92,18 @@ test "a recording and assumed growth come together, and without a seed" {
 test "growth is assumed for every measure, from 0.001 to 10 and to three places" {
   cant = each("", `"cant": 0,`, `"cant": 10.001,`, `"cant": 0.0015,`, `"cant": -1,`)
   expect refusal(`"weekends"`, with_recording.replace(`"cant": 1,`, cant)).contains("cant")
+}
+
+fn with_step(hours: Str) -> Text { `"booking_step_hours": ` + hours + `, "weekends"` }
+
+test "a booking step is from 0.01 to 24 hours, and needn't divide the possessions on offer" {
+  hours = each("0.01", "0.7", "24")
+  expect parse(sample.replace(`"weekends"`, with_step(hours))).booking_step
+    == Hundredths.read(hours)
+}
+
+test "any other booking step is refused by name" {
+  hours = each("0", "-1", "24.01", "0.125", "0.001", "1e30", `"1"`, "null", "true", "[1]", `{}`)
+  expect refusal(`"weekends"`, with_step(hours))
+    == "booking_step_hours must be a number from 0.01 to 24, to two places at most"
 }

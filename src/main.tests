@@ -701,3 +701,16 @@ test "the example with a recording runs" with scenarios {
     () => expect printed_for("job.json").contains("3 faults: 2 planned, 1 can't be met."),
   )
 }
+
+fn with_step(job_text: Str, hours: Str) -> Text {
+  job_text.replace(`"weekends"`, "\"booking_step_hours\": {hours}, \"weekends\"")
+}
+
+test "a wrong booking step is refused with 2, and named" with scenarios {
+  with_job(with_step(short_job(""), each("0", "24.01", "0.125")), () => {
+    expect_refused(
+      "",
+      "job.json: booking_step_hours must be a number from 0.01 to 24, to two places at most",
+    )
+  })
+}

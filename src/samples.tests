@@ -39,5 +39,6 @@ pub fn job_with(take possessions: List<Possession>) -> Job {
     tamper: sample_tamper,
     limits: sample_limits,
     possessions,
+    booking_step: 0.01,
   }
 }
