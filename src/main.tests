@@ -714,3 +714,72 @@ test "a wrong booking step is refused with 2, and named" with scenarios {
     )
   })
 }
+
+test "a booking step changes just the hours of a recorded fault's weekend" with scenarios {
+  (step, hours) = each(("0.01", "0.76"), ("0.7", "1.40"), ("1", "1.00"), ("24", "24.00"))
+  with_recording(one_night, runs, () => {
+    exact = printed_for("job.json --svg a.svg")
+    write_file("job.json", with_step(recorded_job(one_night), step))
+    expect printed_for("job.json --svg b.svg")
+      == exact.replace(`"hours": 0.76`, "\"hours\": {hours}")
+    expect read_file("b.svg") == read_file("a.svg")
+  })
+}
+
+test "each trip is asked for in whole steps, and the table keeps the exact hours" with scenarios {
+  csv = `
+    fault,date,from_m,to_m,top,alignment,cant,twist
+    1,2027-01-04,9900,10100,18.98,1,1,1
+    2,2027-01-04,10355,10546,18.14,1,1,1
+    8,2027-01-04,100,140,17.3,1,1,1
+    9,2027-01-04,300,340,17.36,1,1,1
+    `
+  job_text = recorded_job("").replace("12000", "30000").replace(`"depot_m": 2000`, `"depot_m": 0`)
+  with_recording("", csv, () => {
+    write_file("job.json", with_step(job_text, "1"))
+    expect printed_for("job.json") == """
+      Line
+      30,000 m surveyed on Mon 2027-01-04. 4 faults: 0 planned, 4 can't be met.
+
+      Recorded faults, in mm at the survey and mm a day (* is assumed)
+      F1, last read 2027-01-04: top 18.98 +0.060*, alignment 1.00 +0.045*, cant 1.00 +0.040*, twist 1.00 +0.035*
+      F2, last read 2027-01-04: top 18.14 +0.060*, alignment 1.00 +0.045*, cant 1.00 +0.040*, twist 1.00 +0.035*
+      F8, last read 2027-01-04: top 17.30 +0.060*, alignment 1.00 +0.045*, cant 1.00 +0.040*, twist 1.00 +0.035*
+      F9, last read 2027-01-04: top 17.36 +0.060*, alignment 1.00 +0.045*, cant 1.00 +0.040*, twist 1.00 +0.035*
+
+      Can't be met (the hours are for that fault alone, from 00:00 on the day that's named)
+      Fault  From m   To m  Measure  Reaches its limit     Weekend needed  Hours  Why it isn't met
+         F1    9900  10100  top      Thu 2027-01-21 00:00  Sat 2027-01-16   2.00  no possession ends in time
+         F2   10355  10546  top      Thu 2027-02-04 00:00  Sat 2027-01-30   2.01  no possession ends in time
+         F9     300    340  top      Wed 2027-02-17 00:00  Sat 2027-02-13   0.24  no possession ends in time
+         F8     100    140  top      Thu 2027-02-18 00:00  Sat 2027-02-13   0.22  no possession ends in time
+
+      Weekends to ask for, ready to add to the job file
+      \{ "date": "2027-01-16", "hours": 2.00, "for": [1] }
+      \{ "date": "2027-01-30", "hours": 3.00, "for": [2] }
+      \{ "date": "2027-02-13", "hours": 1.00, "for": [8, 9] }
+
+      """
+  })
+}
+
+test "generated faults are asked for in quarters of an hour" {
+  expect report_for(with_step(short_job("").replace("190", "399"), "0.25")) == """
+    Line
+    6,000 m surveyed on Mon 2027-01-04. 4 faults: 0 planned, 4 can't be met.
+
+    Can't be met (the hours are for that fault alone, from 00:00 on the day that's named)
+    Fault  From m  To m  Measure    Reaches its limit     Weekend needed  Hours  Why it isn't met
+       F1     444   558  twist      Sat 2027-01-30 09:22  Sat 2027-01-30   1.20  no possession ends in time
+       F4    3115  3238  cant       Mon 2027-03-01 10:48  Sat 2027-02-27   1.55  no possession ends in time
+       F3    1957  2063  top        Sat 2027-03-06 10:32  Sat 2027-03-06   1.27  no possession ends in time
+       F2     790   914  alignment  Sun 2027-03-14 07:56  Sat 2027-03-13   1.33  no possession ends in time
+
+    Weekends to ask for, ready to add to the job file
+    \{ "date": "2027-01-30", "hours": 1.25, "for": [1] }
+    \{ "date": "2027-02-27", "hours": 1.75, "for": [4] }
+    \{ "date": "2027-03-06", "hours": 1.50, "for": [3] }
+    \{ "date": "2027-03-13", "hours": 1.50, "for": [2] }
+
+    """
+}

@@ -20,15 +20,16 @@ pub data Requests {
   none_found: List<Fault>,
 }
 
-// Whether the job would take this weekend, and treat its faults, in no fewer hours.
+// Whether the job would take this weekend, and treat its faults in these whole steps but no fewer.
 spec fn Request.is_sound(self, job: Job) -> Bool {
   opens = @date.start_of_day()
   closes = opens + 36s * @hours.units
   can_ask_for(@date, @hours, time.date(job.surveyed))
     and every other in job.possessions { closes <= other.opens or other.closes <= opens }
     and every fault in @faults { fault.is_within(job.limits, closes) }
+    and @hours.units % job.booking_step.units == 0
     and can_treat_in(job.tamper, @faults, 36 * @hours.units)
-    and not can_treat_in(job.tamper, @faults, 36 * (@hours.units - 1))
+    and not can_treat_in(job.tamper, @faults, 36 * (@hours.units - job.booking_step.units))
 }
 
 // Whether its private fields are right, and it's sound once it has a fault.
@@ -72,8 +73,12 @@ fn Request.new(job: Job, date: Day) -> Request {
   Request { date, hours: 0, faults: [], trip: Trip.idle(job.tamper), free_until }
 }
 
+fn hours_to_book(job: Job, trip: Trip) -> Hundredths {
+  Hundredths.units(trip.hours(job.tamper).units.round_up(job.booking_step.units))
+}
+
 fn Request.can_take(self, job: Job, fault: Fault) -> Bool {
-  hours = @trip.including(fault).hours(job.tamper)
+  hours = hours_to_book(job, @trip.including(fault))
   closes = @date.start_of_day() + hundredth_of_an_hour * hours.units
   closes <= @free_until and fault.is_within(job.limits, closes)
 }
@@ -84,7 +89,7 @@ fn Request.add(edit self, job: Job, fault: Fault) {
 
   spec before = @free_until
   @trip = @trip.including(fault)
-  @hours = @trip.hours(job.tamper)
+  @hours = hours_to_book(job, @trip)
   @free_until = min(@free_until, fault.deadline(job.limits) - 1s)
   @faults.push(fault)
 

@@ -1,5 +1,5 @@
 import random
-import ./job { Possession, Tamper }
+import ./job { BookingStep, Possession, Tamper }
 import ./samples { fault_at, job_with, survey_day, weekend }
 
 // Returns each request as text, and then the faults for which none was found.
@@ -70,8 +70,58 @@ test "a fault whose weekend is marked is no candidate" {
     == ([], [0])
 }
 
-// Follows the tamper leg by leg, and returns the hundredths of an hour that it takes.
-fn hundredths_to_tamp(tamper: Tamper, faults: [Fault]) -> Int {
+fn in_steps(booking_step: BookingStep, job: Job) -> Job { Job { ..job, booking_step } }
+
+test "a trip is rounded up to whole steps once, and not for each fault" {
+  expect outline(in_steps(1, job_with([])), [far_fault(16.0), near_fault(17.0)])
+    == (["2027-01-16 3.00 [4750, 0]"], [])
+}
+
+test "a trip of exactly 2 hours stays so, and one that's longer by however little takes 3" {
+  job = in_steps(1, job_with([]))
+  expect outline(job, [far_fault(16.0)]) == (["2027-01-16 2.00 [4750]"], [])
+
+  // Tamping takes 1.998 hours, and the 2,001 m of travel take 0.002001.
+  tamper = Tamper { working_speed: 500, travel_speed: 1_000_000, depot: 0 }
+  expect outline(Job { ..job, tamper }, [fault_at(501, 999, 16.0)])
+    == (["2027-01-16 3.00 [501]"], [])
+}
+
+test "a fault is carried back if its last step would run until its limit" {
+  // They're due at 03:00 on Saturday 16 and Saturday 9 January.
+  expect outline(in_steps(2.99, job_with([])), [far_fault(12.125)])
+    == (["2027-01-16 2.99 [4750]"], [])
+  expect outline(in_steps(3, job_with([])), [far_fault(12.125)]) == (["2027-01-09 3.00 [4750]"], [])
+  expect outline(in_steps(3, job_with([])), [far_fault(5.125)]) == ([], [4_750])
+}
+
+test "a fault is carried back if the step that it adds would run until a more urgent one's limit" {
+  expect outline(in_steps(1, job_with([])), [far_fault(12.125), near_fault(17.0)])
+    == (["2027-01-09 2.00 [0]", "2027-01-16 2.00 [4750]"], [])
+}
+
+test "the last step doesn't overlap a possession on offer" {
+  opens = weekend(1, 1h).opens + 3h
+  job = job_with([Possession { opens, closes: opens + 1h }])
+  expect outline(in_steps(1.5, job), [far_fault(16.0)]) == (["2027-01-16 3.00 [4750]"], [])
+  expect outline(in_steps(1.51, job), [far_fault(16.0)]) == (["2027-01-09 3.02 [4750]"], [])
+}
+
+test "the last step ends by the end of Monday" {
+  fault = fault_at(35_400, 100, 16.0)
+  expect outline(in_steps(24, slow_job), [fault]) == (["2027-01-16 72.00 [35400]"], [])
+  expect outline(in_steps(5, slow_job), [fault]) == ([], [35_400])
+
+  surveyed = survey_day + 24h * 6
+  job = Job { ..slow_job, surveyed, possessions: [weekend(1, 1m)] }
+  on_sunday = Fault { ..fault_at(23_400, 100, 11.0), surveyed }
+  expect outline(in_steps(24, job), [on_sunday]) == (["2027-01-10 48.00 [23400]"], [])
+  expect outline(in_steps(5, job), [on_sunday]) == ([], [23_400])
+}
+
+// Follows the tamper leg by leg, and returns the hundredths of an hour in the steps that it takes.
+fn hundredths_to_tamp(job: Job, faults: [Fault]) -> Int {
+  (tamper, step) = (job.tamper, job.booking_step.units)
   var position = Int(tamper.depot), work = 0, travel = 0
   for fault in faults.sorted_by(fault => fault.start) {
     travel += (fault.start - position).abs()
@@ -80,8 +130,8 @@ fn hundredths_to_tamp(tamper: Tamper, faults: [Fault]) -> Int {
   }
 
   travel += (position - tamper.depot).abs()
-  (100 * (work * tamper.travel_speed + travel * tamper.working_speed)).ceil_div(
-    tamper.working_speed * tamper.travel_speed
+  step * (100 * (work * tamper.travel_speed + travel * tamper.working_speed)).ceil_div(
+    step * tamper.working_speed * tamper.travel_speed
   )
 }
 
@@ -99,7 +149,7 @@ fn model_outline(job: Job, unmet: [Fault]) -> (List<Text>, List<Int>) {
     carried = []
     for candidate in candidates {
       faults = joined + [candidate]
-      closes = opens + 36s * hundredths_to_tamp(job.tamper, faults)
+      closes = opens + 36s * hundredths_to_tamp(job, faults)
       can_join = faults.all(fault => closes < fault.deadline(job.limits))
         and closes <= saturday + 72h
         and not job.possessions.any(other => other.opens < closes and opens < other.closes)
@@ -107,7 +157,7 @@ fn model_outline(job: Job, unmet: [Fault]) -> (List<Text>, List<Int>) {
     }
 
     if not joined.is_empty() {
-      hours = Hundredths.units(hundredths_to_tamp(job.tamper, joined))
+      hours = Hundredths.units(hundredths_to_tamp(job, joined))
       lines.insert(0, "{time.date(opens)} {hours} {joined.map(fault => fault.number)}")
     }
 
@@ -135,5 +185,8 @@ test "the requests are those that working back from the latest weekend gives" (s
   })
 
   unmet = faults.sorted_by(fault => fault.deadline(job.limits))
-  expect outline(job, unmet) == model_outline(job, unmet)
+  for step in [0.01, Hundredths.units(1 + rng.below(2_400))] {
+    job.booking_step = step
+    expect outline(job, unmet) == model_outline(job, unmet)
+  }
 }
