@@ -1,6 +1,6 @@
 // Packs faults into possessions: the named ones where they belong, and then the most urgent first.
 import ./fault { Fault, are_apart, are_by_urgency, chosen_are_apart, most_urgent_first }
-import ./job { Job }
+import ./job { BookingStep, Job }
 import ./reserve { Reserved }
 import ./shift { Shift, are_for, cannot_make_room, times_booked }
 
@@ -324,4 +324,11 @@ pub fn make(job: Job, faults: [Fault]) -> Plan uses nothing {
 
   proof shifts_are_apart(plan.shifts, faults)
   plan
+}
+
+// The booking step never changes what the possessions on offer treat, or whether there's a plan.
+pub proof fn booking_step_is_ignored(job: Job, booking_step: BookingStep, faults: [Fault]) {
+  claim if make(job, faults) returns plan {
+    make(Job { ..job, booking_step }, faults) returns again and identical(again, plan)
+  }
 }

@@ -3,7 +3,7 @@ import time { Date }
 import ./fault { Fault, only_worsens }
 import ./job { Day, Hundredths, Job, can_ask_for, end_of_monday, hundredth_of_an_hour }
 import ./need { Need }
-import ./shift { Trip, can_treat_in, highest, lowest, total_length }
+import ./shift { Trip, can_treat_in, highest, is_time_enough, lowest, total_length }
 
 // A possession from 00:00 on its date, for these faults.
 pub type Request {
@@ -74,6 +74,12 @@ fn Request.new(job: Job, date: Day) -> Request {
 }
 
 fn hours_to_book(job: Job, trip: Trip) -> Hundredths {
+  // They're the fewest whole steps that are enough.
+  spec step = job.booking_step.units
+  claim result.units % step == 0
+  claim is_time_enough(job.tamper, trip.work, trip.low, trip.high, 36 * result.units)
+  claim not is_time_enough(job.tamper, trip.work, trip.low, trip.high, 36 * (result.units - step))
+
   Hundredths.units(trip.hours(job.tamper).units.round_up(job.booking_step.units))
 }
 
@@ -94,6 +100,8 @@ fn Request.add(edit self, job: Job, fault: Fault) {
   @faults.push(fault)
 
   spec closes = @date.start_of_day() + 36s * @hours.units
+  prove @hours > 0
+  prove can_ask_for(@date, @hours, time.date(job.surveyed))
   prove closes < fault.deadline(job.limits)
   prove closes <= @free_until
   prove every other in @faults { other.is_within(job.limits, @free_until) } by {
