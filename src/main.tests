@@ -395,9 +395,7 @@ fn numbers_in(line: Str) -> List<Int> {
   list.words().filter_map(word => word.trim_chars(ascii_set("[F,]")).to_int())
 }
 
-test "each unmet fault is in one line, and any of the lines meet their faults" (seed: u64) {
-  var rng = random.new(seed)
-  job_text = drawn_job(edit rng)
+fn expect_lines_to_meet_faults(job_text: Str, edit rng: random.Rng) {
   printed = report_for(job_text)
   lines = (printed.cut_text("ready to add to the job file\n").1 else "").lines()
   unmet = planned(job_text).1.unmet
@@ -412,6 +410,12 @@ test "each unmet fault is in one line, and any of the lines meet their faults" (
       for number in numbers_in(entry) { expect is_treated_on(replanned, date, number) }
     }
   }
+}
+
+test "each unmet fault is in one line, and any of the lines meet their faults" (seed: u64) {
+  var rng = random.new(seed)
+  job_text = drawn_job(edit rng)
+  expect_lines_to_meet_faults(job_text, edit rng)
 }
 
 // A job for runs.csv. `weekends` is what goes in that list.
@@ -782,4 +786,27 @@ test "generated faults are asked for in quarters of an hour" {
     \{ "date": "2027-03-13", "hours": 1.50, "for": [2] }
 
     """
+}
+
+test "with any step, the lines are whole steps and meet their faults, and nothing else changes" (
+  seed: u64,
+  step: job.BookingStep,
+) {
+  var rng = random.new(seed)
+  exact = drawn_job(edit rng)
+  stepped = with_step(exact, "{step}")
+  expect_lines_to_meet_faults(stepped, edit rng)
+
+  printed = report_for(stepped)
+  (rest, lines) = printed.cut_text("Weekends to ask for")
+  expect rest == report_for(exact).cut_text("Weekends to ask for").0
+  for entry in (lines else "").lines().filter(line => line.starts_with("\{")) {
+    hours = entry.words().get(4) else panic("its hours follow its date")
+    expect job.Hundredths.read(hours.trim_suffix(",")) is some(asked)
+      and asked.units % step.units == 0
+  }
+
+  (exact_job, exact_plan) = planned(exact)
+  (stepped_job, stepped_plan) = planned(stepped)
+  expect picture.draw(stepped_job, stepped_plan) == picture.draw(exact_job, exact_plan)
 }

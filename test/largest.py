@@ -15,7 +15,7 @@ saturdays = [datetime.date(2027, 1, 9) + datetime.timedelta(weeks=n) for n in ra
 weekends = [{"date": str(day), "hours": HOURS} for day in saturdays]
 
 
-def run(weekends, *options):
+def run(weekends, *options, **fields):
     with open("job.json", "w") as file:
         json.dump({
             "length_m": LENGTH,
@@ -23,6 +23,7 @@ def run(weekends, *options):
             "tamper": {"working_m_per_hour": WORKING, "travel_km_per_hour": TRAVEL // 1000, "depot_m": DEPOT},
             "limits_mm": {"top": 20, "alignment": 16, "cant": 14, "twist": 12},
             "weekends": weekends,
+            **fields,
         }, file)
     command = [os.environ["PROGRAM"], "job.json", *options]
     return subprocess.run(command, check=True, stdout=subprocess.PIPE, text=True, timeout=120).stdout
@@ -106,19 +107,27 @@ for number, title in drawn:
 names = ", ".join(f"F{number}" for number in sorted(numbers[planned:]))
 assert requests.splitlines()[1:] == [f"None found for: {names}"]
 
-# With every other weekend on offer there is, and those that are asked for meet their faults.
-*_, unmet, requests = run(weekends[::2]).split("\n\n")
-_, *lines, none_found = requests.splitlines()
-won = [json.loads(line) for line in lines]
-named = [number for weekend in won for number in weekend["for"]]
-left = [int(number) for number in re.findall(r"F(\d+)", none_found)]
-assert len(won) > 10 and sorted(named + left) == sorted(number for number, *_ in faults(unmet))
 
-sections = run(weekends[::2] + won).split("\n\n")
-by_date = {section.split()[1]: section for section in sections if section.startswith("Sat ")}
-for weekend in won:
-    shift = by_date[weekend["date"]]
-    rows = [row for row in faults(shift) if row[0] in weekend["for"]]
-    assert [number for number, *_ in rows] == weekend["for"], weekend
-    assert all(times(shift)[1] <= deadline for *_, deadline, _ in rows), weekend
-    assert hundredths(*metres(row[1:3] for row in rows)) == round(100 * weekend["hours"]), weekend
+def check_requests(step, **fields):
+    """Checks that the weekends to ask for are the fewest steps of so many hundredths, and meet their faults."""
+    *plan, unmet, requests = run(weekends[::2], **fields).split("\n\n")
+    _, *lines, none_found = requests.splitlines()
+    won = [json.loads(line) for line in lines]
+    named = [number for weekend in won for number in weekend["for"]]
+    left = [int(number) for number in re.findall(r"F(\d+)", none_found)]
+    assert len(won) > 10 and sorted(named + left) == sorted(number for number, *_ in faults(unmet))
+
+    sections = run(weekends[::2] + won, **fields).split("\n\n")
+    by_date = {section.split()[1]: section for section in sections if section.startswith("Sat ")}
+    for weekend in won:
+        shift = by_date[weekend["date"]]
+        rows = [row for row in faults(shift) if row[0] in weekend["for"]]
+        assert [number for number, *_ in rows] == weekend["for"], weekend
+        assert all(times(shift)[1] <= deadline for *_, deadline, _ in rows), weekend
+        steps = math.ceil(Fraction(hundredths(*metres(row[1:3] for row in rows)), step))
+        assert steps * step == round(100 * weekend["hours"]), weekend
+    return plan, unmet
+
+
+# With every other weekend on offer there is, and a booking step changes nothing but those lines.
+assert check_requests(1) == check_requests(350, booking_step_hours=3.5)
