@@ -84,8 +84,12 @@ fn hours_to_book(job: Job, trip: Trip) -> Hundredths {
 }
 
 fn Request.can_take(self, job: Job, fault: Fault) -> Bool {
-  hours = hours_to_book(job, @trip.including(fault))
-  closes = @date.start_of_day() + hundredth_of_an_hour * hours.units
+  (opens, trip) = (@date.start_of_day(), @trip.including(fault))
+
+  // Most weekends in a long search are too full even for the exact hours, so skip their rounding.
+  if opens + hundredth_of_an_hour * trip.hours(job.tamper).units > @free_until { return false }
+
+  closes = opens + hundredth_of_an_hour * hours_to_book(job, trip).units
   closes <= @free_until and fault.is_within(job.limits, closes)
 }
 
