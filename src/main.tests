@@ -656,6 +656,31 @@ test "a fault that came back is planned afresh, and one that's over its limit is
   })
 }
 
+test "a twist that has barely grown is forecast at the assumed growth" with scenarios {
+  csv = `
+    fault,date,from_m,to_m,top,alignment,cant,twist
+    1,2026-12-05,5000,5080,5,5,5,11
+    1,2027-01-04,5000,5080,5,5,5,11.03
+    `
+  weekends = `{"date": "2027-01-23", "hours": 2}, {"date": "2027-07-24", "hours": 2}`
+  with_recording(weekends, csv, () => {
+    expect printed_for("job.json") == """
+      Line
+      12,000 m surveyed on Mon 2027-01-04. 1 fault: 1 planned, 0 can't be met.
+
+      Recorded faults, in mm at the survey and mm a day (* is assumed)
+      F1, last read 2027-01-04: top 5.00 +0.060*, alignment 5.00 +0.045*, cant 5.00 +0.040*, twist 11.03 +0.035*
+
+      Sat 2027-01-23 00:00 to Sat 2027-01-23 02:00: 0.71 of 2.00 h, 80 m tamped, 6,080 m travelled
+      Fault  From m  To m  Measure  Reaches its limit
+         F1    5000  5080  twist    Sun 2027-01-31 17:08
+
+      Sat 2027-07-24 00:00 to Sat 2027-07-24 02:00: not used
+
+      """
+  })
+}
+
 test "a recording with no rows has its heading, and nothing to plan" with scenarios {
   with_recording("", runs.lines()[0], () => {
     expect printed_for("job.json --svg a.svg") == """
