@@ -1,7 +1,9 @@
 // Turns a recording's rows into the faults to plan.
+part proofs/worse
+
 import time { Date }
 import ./fault { Fault, are_along_the_line }
-import ./geometry { ExactLimit, Measure, PerMeasure }
+import ./geometry { ExactLimit, Limits, Measure, PerMeasure }
 import ./job { AssumedGrowth, Day, Invalid }
 import ./rows { Reading, Rows }
 import ./trend { Trend }
@@ -52,8 +54,35 @@ spec fn keeps_up(trend: Trend, earlier: Reading, latest: Reading, measure: Measu
       <= 100 * trend.per_day * days_apart(earlier.date, latest.date)
 }
 
-// Whether the fault covers all of these readings, and its forecast understates none of them.
-spec fn is_true_to(fault: Fault, readings: [Reading], surveyed: Date) -> Bool {
+// Whether the trend is just as steep as the growth from an earlier reading to the latest.
+spec fn follows(trend: Trend, earlier: Reading, latest: Reading, measure: Measure) -> Bool {
+  earlier.date < latest.date
+    and rise_between(earlier, latest, measure) * trend.parts_per_mm
+      == 100 * trend.per_day * days_apart(earlier.date, latest.date)
+}
+
+// Whether the trend grows at the greater of the assumed growth and the steepest rate from an
+// earlier reading to the latest. It's marked as assumed only if no such rate is as steep.
+spec fn takes_the_greater(
+  trend: Trend,
+  readings: [Reading],
+  latest: Reading,
+  measure: Measure,
+  assumed: AssumedGrowth,
+) -> Bool {
+  assumed.units * trend.parts_per_mm <= 1_000 * trend.per_day
+    and every earlier in readings { keeps_up(trend, earlier, latest, measure) }
+    and trend.is_assumed != any earlier in readings { follows(trend, earlier, latest, measure) }
+    and (not trend.is_assumed or assumed.units * trend.parts_per_mm == 1_000 * trend.per_day)
+}
+
+// Whether the fault covers all of these readings, and its forecast is the one that they give.
+spec fn is_true_to(
+  fault: Fault,
+  readings: [Reading],
+  assumed: PerMeasure<AssumedGrowth>,
+  surveyed: Date,
+) -> Bool {
   :recorded(last_read, trends) = fault.forecast else return false
   fault.surveyed == surveyed.start_of_day()
     and every reading in readings {
@@ -63,7 +92,7 @@ spec fn is_true_to(fault: Fault, readings: [Reading], surveyed: Date) -> Bool {
       latest.date == last_read and every measure: Measure {
         trend = trends.get(measure)
         starts_at(trend, latest, measure, surveyed)
-          and every earlier in readings { keeps_up(trend, earlier, latest, measure) }
+          and takes_the_greater(trend, readings, latest, measure, assumed.get(measure))
       }
     }
 }
@@ -117,7 +146,7 @@ fn trend_of(
 ) -> Trend {
   claim if succeeds { starts_at(result, latest, measure, surveyed) }
   claim if succeeds {
-    every earlier in readings { keeps_up(result, earlier, latest, measure) }
+    takes_the_greater(result, readings, latest, measure, assumed)
   }
 
   // Thousandths of a millimetre in a day are hundredths in ten.
@@ -144,7 +173,7 @@ fn trend_of(
 
 // `readings` are those of one fault that count.
 fn fault_from(readings: [Reading], assumed: PerMeasure<AssumedGrowth>, surveyed: Day) -> Fault {
-  claim if succeeds { is_true_to(result, readings, surveyed) }
+  claim if succeeds { is_true_to(result, readings, assumed, surveyed) }
   claim if succeeds {
     any reading in readings { reading.fault == result.number }
   }
@@ -234,7 +263,8 @@ fn faults_from(
 
   claim if succeeds {
     every fault in result {
-      by_fault.get(fault.number) is some(readings) and is_true_to(fault, readings, surveyed)
+      by_fault.get(fault.number) is some(readings)
+        and is_true_to(fault, readings, assumed, surveyed)
     }
   }
 
@@ -246,7 +276,8 @@ fn faults_from(
     }
 
     invariant every fault in faults {
-      by_fault.get(fault.number) is some(readings) and is_true_to(fault, readings, surveyed)
+      by_fault.get(fault.number) is some(readings)
+        and is_true_to(fault, readings, assumed, surveyed)
     }
 
     readings = by_fault[number].sorted_by(reading => reading.date)
@@ -301,7 +332,7 @@ pub fn find_faults(rows: Rows, assumed: PerMeasure<AssumedGrowth>, surveyed: Day
 
   claim if succeeds {
     every fault in result.faults {
-      is_true_to(fault, readings_that_count(rows, fault.number), surveyed)
+      is_true_to(fault, readings_that_count(rows, fault.number), assumed, surveyed)
     }
   }
 

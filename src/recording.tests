@@ -2,7 +2,7 @@ import random
 import ./geometry { Geometry, Limits }
 import ./job { Hundredths }
 import ./rows { Tamping }
-import ./samples { survey_day }
+import ./samples { sample_limits, survey_day }
 
 const assumed = PerMeasure<AssumedGrowth> { top: 0.06, alignment: 0.045, cant: 0.04, twist: 0.035 }
 
@@ -135,6 +135,30 @@ test "the faults are those that the owner's rules give" (seed: u64) {
         expect (fault.measures_at(survey_day).get(measure) - size).abs() < 1e-9
         expect (later - size - 100.0 * growth).abs() < 1e-9
       }
+    }
+  }
+}
+
+fn deadline_of(readings: [Reading]) -> Moment {
+  findings = find_faults(Rows { readings }, assumed, time.date(survey_day))
+  findings.faults[0].deadline(sample_limits)
+}
+
+test "a worse latest reading of a measure that's under its limit is never due later" (seed: u64) {
+  var rng = random.new(seed)
+  drawn = drawn_rows(edit rng)
+  for number in 1..=8 {
+    var readings = drawn.readings.filter(reading => reading.fault == number)
+    last = readings.find_max_by(reading => reading.date) else continue
+    (due, sizes) = (deadline_of(readings), readings[last].sizes)
+    for worse in Measure.all {
+      // A drawn reading is under every limit. The worse one needn't be.
+      rise = Hundredths.units(1 + rng.below([10, 1_500][rng.below(2)]))
+      readings[last].sizes = PerMeasure<rows.Millimetres>.by(measure => {
+        if measure == worse { sizes.get(measure) + rise } else { sizes.get(measure) }
+      })
+
+      expect deadline_of(readings) <= due
     }
   }
 }
