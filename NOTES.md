@@ -22,11 +22,13 @@ None.
 10. Each unmet fault is in exactly one line of the weekends to ask for, counting "None found for".
 11. Every fault number in a recording is exactly one of planned, unmet or finished.
 12. From its latest reading on, no measure is forecast below that reading, or to grow more slowly than
-    it did from any earlier reading that counts to that one.
+    its assumed growth, or than it did from any earlier reading that counts to that one.
 13. The order of a recording's rows never changes the plan or the picture.
 14. Rounding never moves a recorded fault's deadline.
 15. Every weekend to ask for lasts a whole number of booking steps.
 16. The booking step never changes what the possessions on offer treat.
+17. While a measure is under its limit, a worse latest reading of it never puts the fault's deadline
+    later.
 
 ## Other rules
 - A measure that equals its limit has reached it. Measures grow at a steady rate, from 00:00 on the day
@@ -38,11 +40,11 @@ None.
   that has only such rows is finished.
 - A recorded fault runs from the lowest `from_m` to the highest `to_m` of the readings that count. It
   may be 1 m long, and may touch another. A finished fault overlaps nothing.
-- Each recorded measure grows from its latest reading, at the steepest rate from any earlier reading
-  that counts to that one. With none, or if that's under 0.001 mm a day, it takes the assumed growth.
 - A rate is always taken to the latest reading, so a steep rise between two earlier ones doesn't count.
-  Readings of 8, 8.9 and 9 mm, at 0, 60 and 90 days, give 0.012 mm a day, although the first two show
-  0.015.
+  Readings of 8, 8.9 and 9 mm, at 0, 60 and 90 days, give 0.012 mm a day if less is assumed, although
+  the first two show 0.015.
+- A measure that's already over its limit is worked back at its rate. So a worse reading of it may give
+  a later deadline, though never one after that reading.
 - The measure that's named for a recorded fault is the first to reach its limit, by however little. If
   measures tie, it's the first in the header. A limit is taken as it's written, to 15 digits or places.
 - A recording's dates are in the years 1900 to 2999, like a job's. Its cells may be quoted, but not

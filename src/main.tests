@@ -535,8 +535,8 @@ test "recorded faults are listed by number, and then planned" with scenarios {
       12,000 m surveyed on Mon 2027-01-04. 3 faults: 2 planned, 1 can't be met.
 
       Recorded faults, in mm at the survey and mm a day (* is assumed)
-      F12, last read 2026-12-05: top 9.34 +0.012, alignment 8.35 +0.045*, cant 6.30 +0.010, twist 10.70 +0.040
-      F70, last read 2026-12-05: top 17.00 +0.050, alignment 9.25 +0.045*, cant 7.20 +0.010, twist 6.20 +0.010
+      F12, last read 2026-12-05: top 10.80 +0.060*, alignment 8.35 +0.045*, cant 7.20 +0.040*, twist 10.70 +0.040
+      F70, last read 2026-12-05: top 17.30 +0.060*, alignment 9.25 +0.045*, cant 8.10 +0.040*, twist 6.95 +0.035*
       F405, last read 2026-12-20: top 13.15 +0.060*, alignment 13.68 +0.045*, cant 5.60 +0.040*, twist 4.53 +0.035*
       Tamped, and not read since: F3
 
@@ -547,17 +547,17 @@ test "recorded faults are listed by number, and then planned" with scenarios {
 
       Can't be met (the hours are for that fault alone, from 00:00 on the day that's named)
       Fault  From m  To m  Measure  Reaches its limit     Weekend needed  Hours  Why it isn't met
-        F70    5000  5090  top      Fri 2027-03-05 00:00  Sat 2027-02-27   0.76  those in time are full
+        F70    5000  5090  top      Thu 2027-02-18 00:00  Sat 2027-02-13   0.76  those in time are full
 
       Weekends to ask for, ready to add to the job file
-      \{ "date": "2027-02-27", "hours": 0.76, "for": [70] }
+      \{ "date": "2027-02-13", "hours": 0.76, "for": [70] }
 
       """
   })
 }
 
 test "a weekend that's won for a recorded fault meets it" with scenarios {
-  won = `{"date": "2027-02-27", "hours": 0.76, "for": [70]}`
+  won = `{"date": "2027-02-13", "hours": 0.76, "for": [70]}`
   csv = "\u{feff}{runs.lines()[0]}\r\n{runs.lines()[1..].sorted().join("\r\n")}\r\n\r\n"
   with_recording("{one_night}, {won}", csv, () => {
     expect printed_for("job.json") == """
@@ -565,8 +565,8 @@ test "a weekend that's won for a recorded fault meets it" with scenarios {
       12,000 m surveyed on Mon 2027-01-04. 3 faults: 3 planned, 0 can't be met.
 
       Recorded faults, in mm at the survey and mm a day (* is assumed)
-      F12, last read 2026-12-05: top 9.34 +0.012, alignment 8.35 +0.045*, cant 6.30 +0.010, twist 10.70 +0.040
-      F70, last read 2026-12-05: top 17.00 +0.050, alignment 9.25 +0.045*, cant 7.20 +0.010, twist 6.20 +0.010
+      F12, last read 2026-12-05: top 10.80 +0.060*, alignment 8.35 +0.045*, cant 7.20 +0.040*, twist 10.70 +0.040
+      F70, last read 2026-12-05: top 17.30 +0.060*, alignment 9.25 +0.045*, cant 8.10 +0.040*, twist 6.95 +0.035*
       F405, last read 2026-12-20: top 13.15 +0.060*, alignment 13.68 +0.045*, cant 5.60 +0.040*, twist 4.53 +0.035*
       Tamped, and not read since: F3
 
@@ -575,11 +575,22 @@ test "a weekend that's won for a recorded fault meets it" with scenarios {
        F405    1500  1512  alignment  Wed 2027-02-24 16:00
         F12    9000  9200  twist      Fri 2027-02-05 12:00
 
-      Sat 2027-02-27 00:00 to Sat 2027-02-27 00:45: 0.76 of 0.76 h, 90 m tamped, 6,090 m travelled
+      Sat 2027-02-13 00:00 to Sat 2027-02-13 00:45: 0.76 of 0.76 h, 90 m tamped, 6,090 m travelled
       Fault  From m  To m  Measure  Reaches its limit
-        F70    5000  5090  top      Fri 2027-03-05 00:00
+        F70    5000  5090  top      Thu 2027-02-18 00:00
 
       """
+  })
+}
+
+test "a weekend that's won for a recorded fault is refused if the assumed growth outruns it"
+    with scenarios {
+  won = `{"date": "2027-02-27", "hours": 0.76, "for": [70]}`
+  with_recording("{one_night}, {won}", runs, () => {
+    expect_refused(
+      "",
+      "job.json: the possession on 2027-02-27 doesn't close before F70 reaches its limit, on Thu 2027-02-18 00:00",
+    )
   })
 }
 
@@ -591,14 +602,38 @@ test "a possession that closes just as a recorded measure equals its limit is to
     9,2026-12-05,3000,3100,5.3,5.3,5.3,10.1
     8,2027-01-04,3100,3101,14,11.5,10,8.5
     `
-  with_recording(`{"date": "2027-02-13", "opens": "22:00", "hours": 8}`, csv, () => {
+  night = `{"date": "2027-02-13", "opens": "22:00", "hours": 8}`
+  with_recording(night, csv, () => {
     expect printed_for("job.json") == """
       Line
       12,000 m surveyed on Mon 2027-01-04. 2 faults: 1 planned, 1 can't be met.
 
       Recorded faults, in mm at the survey and mm a day (* is assumed)
       F8, last read 2027-01-04: top 14.00 +0.060*, alignment 11.50 +0.045*, cant 10.00 +0.040*, twist 8.50 +0.035*
-      F9, last read 2026-12-05: top 5.60 +0.010, alignment 5.60 +0.010, cant 5.60 +0.010, twist 10.90 +0.027
+      F9, last read 2026-12-05: top 7.10 +0.060*, alignment 6.65 +0.045*, cant 6.50 +0.040*, twist 11.15 +0.035*
+
+      Sat 2027-02-13 22:00 to Sun 2027-02-14 06:00: 0.12 of 8.00 h, 1 m tamped, 2,201 m travelled
+      Fault  From m  To m  Measure  Reaches its limit
+         F8    3100  3101  top      Wed 2027-04-14 00:00
+
+      Can't be met (the hours are for that fault alone, from 00:00 on the day that's named)
+      Fault  From m  To m  Measure  Reaches its limit     Weekend needed  Hours  Why it isn't met
+         F9    3000  3100  twist    Thu 2027-01-28 06:51  Sat 2027-01-23   0.61  no possession ends in time
+
+      Weekends to ask for, ready to add to the job file
+      \{ "date": "2027-01-23", "hours": 0.61, "for": [9] }
+
+      """
+
+    // With less growth assumed, F9's own rate takes its twist to the limit at 06:00.
+    write_file("job.json", recorded_job(night).replace("0.035", "0.025"))
+    expect printed_for("job.json") == """
+      Line
+      12,000 m surveyed on Mon 2027-01-04. 2 faults: 1 planned, 1 can't be met.
+
+      Recorded faults, in mm at the survey and mm a day (* is assumed)
+      F8, last read 2027-01-04: top 14.00 +0.060*, alignment 11.50 +0.045*, cant 10.00 +0.040*, twist 8.50 +0.025*
+      F9, last read 2026-12-05: top 7.10 +0.060*, alignment 6.65 +0.045*, cant 6.50 +0.040*, twist 10.90 +0.027
 
       Sat 2027-02-13 22:00 to Sun 2027-02-14 06:00: 0.12 of 8.00 h, 1 m tamped, 2,201 m travelled
       Fault  From m  To m  Measure  Reaches its limit
@@ -637,17 +672,17 @@ test "a fault that came back is planned afresh, and one that's over its limit is
       12,000 m surveyed on Mon 2027-01-04. 2 faults: 1 planned, 1 can't be met.
 
       Recorded faults, in mm at the survey and mm a day (* is assumed)
-      F1, last read 2027-01-01: top 8.07 +0.023, alignment 4.10 +0.001, cant 4.20 +0.040*, twist 3.61 +0.035*
-      F2, last read 2026-12-25: top 21.00 +0.050, alignment 5.45 +0.045*, cant 5.40 +0.040*, twist 5.35 +0.035*
+      F1, last read 2027-01-01: top 8.18 +0.060*, alignment 4.23 +0.045*, cant 4.20 +0.040*, twist 3.61 +0.035*
+      F2, last read 2026-12-25: top 21.10 +0.060*, alignment 5.45 +0.045*, cant 5.40 +0.040*, twist 5.35 +0.035*
       Tamped, and not read since: F6, F20
 
       Sat 2027-01-09 00:00 to Sat 2027-01-09 06:00: 0.77 of 6.00 h, 110 m tamped, 4,310 m travelled
       Fault  From m  To m  Measure  Reaches its limit
-         F1    4100  4210  twist    Tue 2027-08-31 20:34
+         F1    4100  4210  top      Tue 2027-07-20 00:00
 
       Can't be met (the hours are for that fault alone, from 00:00 on the day that's named)
       Fault  From m  To m  Measure  Reaches its limit     Weekend needed         Hours  Why it isn't met
-         F2    4300  4360  top      Tue 2026-12-15 00:00  Sat 2026-12-12 (past)   0.54  no possession ends in time
+         F2    4300  4360  top      Wed 2026-12-16 16:00  Sat 2026-12-12 (past)   0.54  no possession ends in time
 
       Weekends to ask for, ready to add to the job file
       None found for: F2
@@ -656,14 +691,15 @@ test "a fault that came back is planned afresh, and one that's over its limit is
   })
 }
 
+const winter_and_summer = `{"date": "2027-01-23", "hours": 2}, {"date": "2027-07-24", "hours": 2}`
+
 test "a twist that has barely grown is forecast at the assumed growth" with scenarios {
   csv = `
     fault,date,from_m,to_m,top,alignment,cant,twist
     1,2026-12-05,5000,5080,5,5,5,11
     1,2027-01-04,5000,5080,5,5,5,11.03
     `
-  weekends = `{"date": "2027-01-23", "hours": 2}, {"date": "2027-07-24", "hours": 2}`
-  with_recording(weekends, csv, () => {
+  with_recording(winter_and_summer, csv, () => {
     expect printed_for("job.json") == """
       Line
       12,000 m surveyed on Mon 2027-01-04. 1 fault: 1 planned, 0 can't be met.
@@ -676,6 +712,60 @@ test "a twist that has barely grown is forecast at the assumed growth" with scen
          F1    5000  5080  twist    Sun 2027-01-31 17:08
 
       Sat 2027-07-24 00:00 to Sat 2027-07-24 02:00: not used
+
+      """
+  })
+}
+
+test "growth is compared with the assumed growth before either is rounded" with scenarios {
+  csv = `
+    fault,date,from_m,to_m,top,alignment,cant,twist
+    8,2026-09-26,3000,3100,10,8,8,6
+    8,2027-01-04,3000,3100,16,12.49,12.01,5
+    `
+  with_recording(winter_and_summer, csv, () => {
+    expect printed_for("job.json") == """
+      Line
+      12,000 m surveyed on Mon 2027-01-04. 1 fault: 1 planned, 0 can't be met.
+
+      Recorded faults, in mm at the survey and mm a day (* is assumed)
+      F8, last read 2027-01-04: top 16.00 +0.060, alignment 12.49 +0.045*, cant 12.01 +0.041, twist 5.00 +0.035*
+
+      Sat 2027-01-23 00:00 to Sat 2027-01-23 02:00: 0.61 of 2.00 h, 100 m tamped, 2,100 m travelled
+      Fault  From m  To m  Measure  Reaches its limit
+         F8    3000  3100  cant     Mon 2027-02-22 15:01
+
+      Sat 2027-07-24 00:00 to Sat 2027-07-24 02:00: not used
+
+      """
+  })
+}
+
+test "the assumed growth may take a measure over its limit before the survey" with scenarios {
+  csv = `
+    fault,date,from_m,to_m,top,alignment,cant,twist
+    5,2026-09-06,2500,2600,15,9,7,9
+    5,2026-11-05,2500,2600,15.2,9.1,7.2,10.9
+    5,2026-12-05,2500,2600,17.3,9.2,7.1,11
+    `
+  with_recording(winter_and_summer, csv, () => {
+    expect printed_for("job.json") == """
+      Line
+      12,000 m surveyed on Mon 2027-01-04. 1 fault: 0 planned, 1 can't be met.
+
+      Recorded faults, in mm at the survey and mm a day (* is assumed)
+      F5, last read 2026-12-05: top 19.40 +0.070, alignment 10.55 +0.045*, cant 8.30 +0.040*, twist 12.05 +0.035*
+
+      Sat 2027-01-23 00:00 to Sat 2027-01-23 02:00: not used
+
+      Sat 2027-07-24 00:00 to Sat 2027-07-24 02:00: not used
+
+      Can't be met (the hours are for that fault alone, from 00:00 on the day that's named)
+      Fault  From m  To m  Measure  Reaches its limit     Weekend needed         Hours  Why it isn't met
+         F5    2500  2600  twist    Sat 2027-01-02 13:42  Sat 2027-01-02 (past)   0.56  no possession ends in time
+
+      Weekends to ask for, ready to add to the job file
+      None found for: F5
 
       """
   })

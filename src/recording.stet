@@ -16,7 +16,6 @@ pub data Findings {
 // Growth of `rise` hundredths of a millimetre in that many days.
 data Rate { rise: Int, days: Int }
 
-const slowest_rate = Rate { rise: 1, days: 10 }
 const fastest_rate = Rate { rise: 1_000, days: 1 }
 
 fn Rate.is_below(self, other: Rate) -> Bool { @rise * other.days < other.rise * @days }
@@ -97,6 +96,26 @@ spec fn is_true_to(
     }
 }
 
+proof fn true_in_any_order(
+  fault: Fault,
+  readings: [Reading],
+  reordered: [Reading],
+  assumed: PerMeasure<AssumedGrowth>,
+  surveyed: Date,
+) {
+  require is_permutation(readings, reordered), is_true_to(fault, readings, assumed, surveyed)
+  claim is_true_to(fault, reordered, assumed, surveyed)
+
+  prove every latest in readings {
+    every measure: Measure {
+      every trend: Trend {
+        takes_the_greater(trend, readings, latest, measure, assumed.get(measure))
+          == takes_the_greater(trend, reordered, latest, measure, assumed.get(measure))
+      }
+    }
+  }
+}
+
 spec fn counts(reading: Reading, rows: Rows) -> Bool {
   every tamping in rows.tampings {
     tamping.fault != reading.fault or tamping.date <= reading.date
@@ -113,11 +132,26 @@ spec fn is_mentioned(rows: Rows, number: Int) -> Bool {
 }
 
 // Returns the steepest rate from an earlier reading to the latest, unless there's none that's as
-// steep as the slowest rate.
-fn steepest_rate(readings: [Reading], latest: Reading, measure: Measure) -> Rate? {
-  claim if result is some(rate) { rate.days > 0 and not rate.is_below(slowest_rate) }
+// steep as `least`.
+fn steepest_rate(readings: [Reading], latest: Reading, measure: Measure, least: Rate) -> Rate? {
+  proved require least.days > 0
+  claim if result is some(rate) {
+    rate.days > 0 and not rate.is_below(least) and any reading in readings {
+      rate.rise == rise_between(reading, latest, measure)
+        and rate.days == days_apart(reading.date, latest.date)
+    }
+  }
+
+  claim if result is none {
+    every reading in readings {
+      reading.date >= latest.date
+        or rise_between(reading, latest, measure) * least.days
+          < least.rise * days_apart(reading.date, latest.date)
+    }
+  }
+
   claim every reading in readings {
-    rate = result else slowest_rate
+    rate = result else least
     reading.date >= latest.date
       or rise_between(reading, latest, measure) * rate.days
         <= rate.rise * days_apart(reading.date, latest.date)
@@ -131,7 +165,7 @@ fn steepest_rate(readings: [Reading], latest: Reading, measure: Measure) -> Rate
       days: time.days_between(reading.date, latest.date),
     }
 
-    if not rate.is_below(steepest else slowest_rate) { steepest = rate }
+    if not rate.is_below(steepest else least) { steepest = rate }
   }
 
   steepest
@@ -150,8 +184,9 @@ fn trend_of(
   }
 
   // Thousandths of a millimetre in a day are hundredths in ten.
-  shown = steepest_rate(readings, latest, measure)
-  rate = shown else Rate { rise: assumed.units, days: 10 }
+  least = Rate { rise: assumed.units, days: 10 }
+  shown = steepest_rate(readings, latest, measure, least)
+  rate = shown else least
   if fastest_rate.is_below(rate) {
     fail Invalid { message: "F{latest.fault}'s {measure.name} grows by over 10 mm a day" }
   }
@@ -281,7 +316,9 @@ fn faults_from(
     }
 
     readings = by_fault[number].sorted_by(reading => reading.date)
-    faults.push(fault_from(readings, assumed, surveyed))
+    fault = fault_from(readings, assumed, surveyed)
+    proof true_in_any_order(fault, readings, by_fault[number], assumed, surveyed)
+    faults.push(fault)
   }
 
   faults

@@ -40,8 +40,8 @@ test "readings count from the day of the latest tamping, and a fault with none i
   expect stretches(findings) == [(1, 4_100, 4_210)] and findings.finished == [6, 20]
 }
 
-test "growth of just 0.001 mm a day is kept, and anything less is assumed" {
-  fault = found(["1,2026-09-26,0,1,5,5,5,5", "1,2027-01-04,0,1,5.1,5.09,5,4"]).faults[0]
+test "growth that just equals the assumed growth is kept, and anything less is assumed" {
+  fault = found(["1,2026-09-26,0,1,5,5,5,5", "1,2027-01-04,0,1,11,9.49,5,4"]).faults[0]
   expect Measure.all.map(measure => trend_in(fault, measure).is_assumed)
     == [false, true, true, true]
 }
@@ -108,7 +108,7 @@ fn model_trend(by_date: [Reading], measure: Measure) -> (F64, F64) {
   })
 
   steepest = rates.max_by(rate => rate) else 0.0
-  growth = if steepest < 0.001 - 1e-12 { F64(assumed.get(measure)) } else { steepest }
+  growth = max(steepest, F64(assumed.get(measure)))
   (size + growth * F64(time.days_between(latest.date, time.date(survey_day))), growth)
 }
 

@@ -27,7 +27,7 @@ def rounded_up(value, places):
 def trend(measure, latest, age, rises):
     """Returns a measure's figures, and the days until it reaches its limit."""
     steepest = max((Fraction(rise, 100 * days) for rise, days in rises if rise > 0), default=0)
-    is_assumed = steepest < Fraction(1, 1000)
+    is_assumed = steepest < Fraction(ASSUMED[measure])
     growth = Fraction(ASSUMED[measure]) if is_assumed else steepest
     size = Fraction(latest, 100) + growth * age
     figures = f"{measure} {rounded_up(size, 2)} +{rounded_up(growth, 3)}{'*' * is_assumed}"
