@@ -821,6 +821,17 @@ test "the example with a recording runs" with scenarios {
   )
 }
 
+test "a recording that's cut inside its last number is refused" with scenarios {
+  cut = recorded_example_runs[..recorded_example_runs.find_bytes(",9.5") else panic("F12 has it")]
+  with_job(recorded_job(one_night), () => {
+    write_file("runs.csv", "{cut},{each("9.", "9")}")
+    expect_refused(
+      "",
+      "runs.csv: line 8: the file may be cut short, as this line has no line end. Add one if the file is whole",
+    )
+  })
+}
+
 fn with_step(job_text: Str, hours: Str) -> Text {
   job_text.replace(`"weekends"`, "\"booking_step_hours\": {hours}, \"weekends\"")
 }
