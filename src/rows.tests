@@ -101,3 +101,20 @@ test "a damaged recording is read, or refused by the line of the damage" (at: u8
     or message.starts_with("line {line}: ")
     or new_byte == '\n' and message.starts_with("line {line + 1}: ")
 }
+
+test "wherever a recording is cut, it's refused by that line, or its rows so far are whole" {
+  line_end = each("\n", "\r\n")
+  lines = sample.replace("5.91", each("5.91", `"5.91"`)).lines().map(line => copy line)
+  whole = "\u{feff}{lines.join(line_end)}{line_end}"
+  for size in 4..=whole.size {  // from the first byte after the mark
+    cut = whole.bytes[..size]
+    line_ends = cut.count(byte => byte == '\n')
+    if cut.ends_with("\n") {
+      rows = parsed(cut)
+      expect rows.readings.size + rows.tampings.size == line_ends - 1
+      expect rows.readings == parsed(whole).readings[..rows.readings.size]
+    } else {
+      expect verdict(cut).starts_with("line {line_ends + 1}: the file may be cut short")
+    }
+  }
+}
