@@ -29,6 +29,7 @@ None.
 16. The booking step never changes what the possessions on offer treat.
 17. While a measure is under its limit, a worse latest reading of it never puts the fault's deadline
     later.
+18. A recording that's cut inside a row is never planned.
 
 ## Other rules
 - A measure that equals its limit has reached it. Measures grow at a steady rate, from 00:00 on the day
@@ -51,7 +52,8 @@ None.
   padded with spaces. A line of just spaces is blank, and blank lines may come before the header.
 - A recording's name may have `..` in it, or be an absolute path. A job file that names one is read
   twice, so it can't be a pipe.
-- A wrong line of a recording is reported before anything that's wrong with a fault.
+- A wrong line of a recording is reported before anything that's wrong with a fault. A last line with no
+  line end is said to be cut short, whatever else is wrong with it. A CR alone isn't a line end.
 - One tamping puts all of a fault's measures right, and the fault doesn't come back.
 - There's one depot. The tamper leaves it when a possession opens, and is back there when it closes.
 - A fault is tamped whole, in one possession. The tamper works toward higher chainage, and takes no

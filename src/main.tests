@@ -441,6 +441,7 @@ const runs = `
   3,2026-09-06,700,820,18,9,7,6
   12,2026-11-05,9000,9200,8.9,7,5.7,8.3
   405,2026-12-20,1500,1512,12.25,13,5,4
+
   `
 
 fn with_recording(weekends: Str, csv: Str, scene: fn()) {
@@ -495,6 +496,7 @@ test "recorded faults that overlap are both named" with scenarios {
     70,2026-09-06,5000,5101,11,8,6,5
     70,2026-12-05,5000,5080,15.5,7.9,6.9,5.9
     12,2026-12-05,5100,5200,9,7,6,9.5
+
     `
   with_recording("", csv, () => expect_refused("", "runs.csv: F70 and F12 overlap"))
 }
@@ -507,6 +509,7 @@ test "a wrong row is refused, even if it wouldn't count" with scenarios {
     3,2026-11-14,tamped,,,,,
     3,2026-09-06,700,820,18.2,9,7,6
     70,2027-01-05,5000,5080,15.5,7.9,6.9,5.9
+
     `
   with_recording("", csv, () => {
     expect_refused("", "runs.csv: line 5: F3 already has a reading on 2026-09-06")
@@ -558,7 +561,8 @@ test "recorded faults are listed by number, and then planned" with scenarios {
 
 test "a weekend that's won for a recorded fault meets it" with scenarios {
   won = `{"date": "2027-02-13", "hours": 0.76, "for": [70]}`
-  csv = "\u{feff}{runs.lines()[0]}\r\n{runs.lines()[1..].sorted().join("\r\n")}\r\n\r\n"
+  csv =
+    "\u{feff}{runs.lines()[0]}\r\n{runs.lines()[1..].sorted().join("\r\n")}\r\n\r\n{each("", "  ")}"
   with_recording("{one_night}, {won}", csv, () => {
     expect printed_for("job.json") == """
       Line
@@ -601,6 +605,7 @@ test "a possession that closes just as a recorded measure equals its limit is to
     9,2026-11-05,3000,3100,5,5,5,9.3
     9,2026-12-05,3000,3100,5.3,5.3,5.3,10.1
     8,2027-01-04,3100,3101,14,11.5,10,8.5
+
     `
   night = `{"date": "2027-02-13", "opens": "22:00", "hours": 8}`
   with_recording(night, csv, () => {
@@ -665,6 +670,7 @@ test "a fault that came back is planned afresh, and one that's over its limit is
     20,2026-12-12,tamped,,,,,
     6,2026-07-04,4150,4350,15,9,9,9
     6,2026-07-05,tamped,,,,,
+
     `
   with_recording(`{"date": "2027-01-09", "hours": 6}`, csv, () => {
     expect printed_for("job.json") == """
@@ -698,6 +704,7 @@ test "a twist that has barely grown is forecast at the assumed growth" with scen
     fault,date,from_m,to_m,top,alignment,cant,twist
     1,2026-12-05,5000,5080,5,5,5,11
     1,2027-01-04,5000,5080,5,5,5,11.03
+
     `
   with_recording(winter_and_summer, csv, () => {
     expect printed_for("job.json") == """
@@ -722,6 +729,7 @@ test "growth is compared with the assumed growth before either is rounded" with 
     fault,date,from_m,to_m,top,alignment,cant,twist
     8,2026-09-26,3000,3100,10,8,8,6
     8,2027-01-04,3000,3100,16,12.49,12.01,5
+
     `
   with_recording(winter_and_summer, csv, () => {
     expect printed_for("job.json") == """
@@ -747,6 +755,7 @@ test "the assumed growth may take a measure over its limit before the survey" wi
     5,2026-09-06,2500,2600,15,9,7,9
     5,2026-11-05,2500,2600,15.2,9.1,7.2,10.9
     5,2026-12-05,2500,2600,17.3,9.2,7.1,11
+
     `
   with_recording(winter_and_summer, csv, () => {
     expect printed_for("job.json") == """
@@ -772,7 +781,7 @@ test "the assumed growth may take a measure over its limit before the survey" wi
 }
 
 test "a recording with no rows has its heading, and nothing to plan" with scenarios {
-  with_recording("", runs.lines()[0], () => {
+  with_recording("", "{runs.lines()[0]}\n", () => {
     expect printed_for("job.json --svg a.svg") == """
       Line
       12,000 m surveyed on Mon 2027-01-04. 0 faults: 0 planned, 0 can't be met.
@@ -803,7 +812,7 @@ test "the order of the rows changes neither the report nor the picture" (seed: u
   rng.shuffle(edit lines[1..])
   with_recording(one_night, runs, () => {
     printed = printed_for("job.json --svg a.svg")
-    write_file("runs.csv", lines.join("\n"))
+    write_file("runs.csv", "{lines.join("\n")}\n")
     expect printed_for("job.json --svg b.svg") == printed
     expect read_file("b.svg") == read_file("a.svg")
   })
@@ -863,6 +872,7 @@ test "each trip is asked for in whole steps, and the table keeps the exact hours
     2,2027-01-04,10355,10546,18.14,1,1,1
     8,2027-01-04,100,140,17.3,1,1,1
     9,2027-01-04,300,340,17.36,1,1,1
+
     `
   job_text = recorded_job("").replace("12000", "30000").replace(`"depot_m": 2000`, `"depot_m": 0`)
   with_recording("", csv, () => {

@@ -8,7 +8,7 @@ const assumed = PerMeasure<AssumedGrowth> { top: 0.06, alignment: 0.045, cant: 0
 
 // The survey is on 2027-01-04.
 fn found(lines: [Str]) -> Findings {
-  source = "fault,date,from_m,to_m,top,alignment,cant,twist\n{lines.join("\n")}"
+  source = "fault,date,from_m,to_m,top,alignment,cant,twist\n{lines.join("\n")}\n"
   find_faults(rows.parse(source, 12_000, time.date(survey_day)), assumed, time.date(survey_day))
 }
 

@@ -87,10 +87,17 @@ fn next_row(edit reader: csv.Reader) -> Bool {
   false
 }
 
+// Returns the number of the last line, if it isn't blank and has no line end.
+fn unended_line(text: Str) -> Int? {
+  last = text.cut_last('\n').1 else text.trim_prefix("\u{feff}")
+  if last.is_blank() { none } else { text.count("\n") + 1 }
+}
+
 // Fails with the first line that's wrong.
 pub fn parse(source: [u8], length: Chainage, surveyed: Date) -> Rows uses nothing {
   // No cell may hold what replaces a byte that isn't UTF-8, so such a line is wrong like any other.
   text = source.utf8_lossy()
+  unended = unended_line(text)
   var reader = csv.reader(text, ','), rows = Rows {}, seen = Set<(Int, Date)>()
   {
     if not next_row(edit reader) or reader.row != header {
@@ -99,7 +106,14 @@ pub fn parse(source: [u8], length: Chainage, surveyed: Date) -> Rows uses nothin
 
     while next_row(edit reader) { rows.add(reader.row, length, surveyed, edit seen) }
   } catch e {
-    fail wrong("line {reader.line}: {e.message}")
+    // A cut would explain whatever else is wrong with its line.
+    if reader.line != unended { fail wrong("line {reader.line}: {e.message}") }
+  }
+
+  if unended is some(line) {
+    fail wrong(
+      "line {line}: the file may be cut short, as this line has no line end. Add one if the file is whole"
+    )
   }
 
   rows

@@ -3,6 +3,7 @@ const sample = `
   70,2026-09-06,5010,5090,11,8,6,5
   70,2026-12-05,5000,5080,15.5,7.9,6.9,5.91
   3,2026-11-14,tamped,,,,,
+
   `
 
 fn day(text: Str) -> Day { read_day(text) else panic("that's a date") }
@@ -32,7 +33,8 @@ test "readings and tampings are read" {
 
 test "blank lines, Windows line ends, a byte-order mark and quotes change nothing" {
   (mark, line_end) = (each("", "\u{feff}", "\u{feff}\r\n"), each("\r\n", "\n\n", "\r\n \t\r\n"))
-  expect parsed("{mark}{sample.replace("\n", line_end)}{each("", line_end)}") == parsed(sample)
+  expect parsed("{mark}{sample.replace("\n", line_end)}{each("", line_end, " \t")}")
+    == parsed(sample)
   expect parsed(sample.replace("15.5", `"15.5"`)) == parsed(sample)
 }
 
@@ -43,7 +45,7 @@ test "the header is exact, and needs no rows after it" {
     each("twist,cant", "cant", "cant,twist,", "cant, twist", "Cant,twist"),
   ) == wrong_header
   expect verdict(each("", "\u{feff}", "\n\n")) == wrong_header
-  expect parsed(sample.lines()[0]) == Rows {}
+  expect parsed("{sample.lines()[0]}\n") == Rows {}
 }
 
 test "a fault's number is from 1 to 99,999" {
@@ -82,13 +84,20 @@ test "a row has eight cells, and a tamped one has nothing more to say" {
 test "a fault is read once on a date, but may be tamped on it too, even twice" {
   expect refusal("12-05", "09-06") == "line 3: F70 already has a reading on 2026-09-06"
   expect refusal("70,2026-12-05", "71,2026-09-06") == "accepted"
-  expect verdict("{sample}\n70,2026-12-05,tamped,,,,,\n70,2026-12-05,tamped,,,,,") == "accepted"
+  expect verdict("{sample}70,2026-12-05,tamped,,,,,\n70,2026-12-05,tamped,,,,,\n") == "accepted"
 }
 
 test "the first wrong line is the one that's given, counting blank ones" {
   wrong_row = each("70,2026-09-06,1,2,3,3,3,3", "x", "\"x", "\"x\ny\"z", "1,2\r3", ",,,,,,,")
-  expect verdict("\u{feff}\r\n{sample}\n\n \n{wrong_row}\n0\n\"").starts_with("line 8: ")
-  expect verdict(concat([sample, "\n", [u8(0xff)], "\n0"])).starts_with("line 5: ")
+  expect verdict("\u{feff}\r\n{sample}\n \n{wrong_row}\n0\n\"").starts_with("line 8: ")
+  expect verdict(concat([sample, [u8(0xff)], "\n0"])).starts_with("line 5: ")
+}
+
+test "an earlier wrong line is given before a last one that may be cut" {
+  expect verdict("{sample.replace("7.9", "x")}4,2026-12-05,1,2,3,3,3,3")
+    .starts_with("line 3: alignment ")
+  expect verdict("{sample}\"4\n4,2026-12-05,1,2,3,3,3,3").starts_with("line 5: ")
+  expect verdict("\n\nfault,da").starts_with("line 3: the file may be cut short")
 }
 
 test "a damaged recording is read, or refused by the line of the damage" (at: u8, new_byte: u8) {

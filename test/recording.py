@@ -81,7 +81,7 @@ with open("north/job.json", "w") as file:
 def run():
     rng.shuffle(rows)
     with open("runs.csv", "w") as file:
-        file.write("\n".join([HEADER, *rows]))
+        file.writelines(f"{row}\n" for row in [HEADER, *rows])
     command = [os.environ["PROGRAM"], "north/job.json", "--svg", "plan.svg"]
     report = subprocess.run(command, check=True, stdout=subprocess.PIPE, text=True, timeout=120).stdout
     with open("plan.svg") as file:
