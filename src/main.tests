@@ -1,5 +1,6 @@
 // These tests run the real main on a simulated machine.
 import random
+import sim
 import time
 import server/scenarios { CommandResult, read_file, run_command, write_file }
 import ./fault { Fault }
@@ -838,6 +839,46 @@ test "a recording that's cut inside its last number is refused" with scenarios {
       "",
       "runs.csv: line 8: the file may be cut short, as this line has no line end. Add one if the file is whole",
     )
+  })
+}
+
+test "a job file that's replaced at any point of a run is planned whole, or refused"
+    with scenarios {
+  recorded = recorded_job(one_night)
+  jobs = [recorded, recorded_job(""), recorded_example, short_job("")]
+  (first, second) = (jobs[each(0..jobs.size)], jobs[each(0..jobs.size)])
+  with_recording("", runs, () => {
+    write_file("kirkholm.csv", "{recorded_example_runs.lines()[..2].join("\n")}\n")
+    var whole = List<Text>()
+    for job_text in [second, first] {
+      write_file("job.json", job_text)
+      whole.push(printed_for("job.json"))
+    }
+
+    // It's replaced before each file operation in turn, until the run has no more.
+    for operation in 1..1_000 {
+      write_file("job.json", first)
+      (result, replaced) = sim.pause_at_file_operation(
+        operation,
+        1m,
+        () => run_command("job.json"),
+        _ => write_file("job.json", second),
+      )
+
+      if result.exit_code == 0 {
+        expect whole.has(result.stdout)
+      } else {
+        expect first != second
+        expect result == CommandResult {
+          exit_code: 2,
+          stderr: "tamping: job.json: it changed while it was being read\n",
+        }
+      }
+
+      if replaced is none { return }
+    }
+
+    panic("a run has fewer file operations than that")
   })
 }
 
