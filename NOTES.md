@@ -30,6 +30,7 @@ None.
 17. While a measure is under its limit, a worse latest reading of it never puts the fault's deadline
     later.
 18. A recording that's cut inside a row is never planned.
+19. Each run plans one whole job with its own recording, or is refused.
 
 ## Other rules
 - A measure that equals its limit has reached it. Measures grow at a steady rate, from 00:00 on the day
@@ -51,7 +52,8 @@ None.
 - A recording's dates are in the years 1900 to 2999, like a job's. Its cells may be quoted, but not
   padded with spaces. A line of just spaces is blank, and blank lines may come before the header.
 - A recording's name may have `..` in it, or be an absolute path. A job file that names one is read
-  twice, so it can't be a pipe.
+  twice, so it can't be a pipe, and it's refused if it holds another job the second time. The recording
+  is whatever file has that name just afterwards.
 - A wrong line of a recording is reported before anything that's wrong with a fault. A last line with no
   line end is said to be cut short, whatever else is wrong with it. A CR alone isn't a line end.
 - One tamping puts all of a fault's measures right, and the fault doesn't come back.

@@ -80,15 +80,23 @@ fn refuse_to_replace(input: Path, name: Str, svg: cli.File?) {
 }
 
 // Reads the job file again, as a config. The limits in package.stet then allow just the file that
-// it names.
-fn recording_path() -> Path? {
-  settings.load(() => {
+// it names. Fails if it no longer holds the given job, since that file may be another's recording.
+fn recording_path(job_file: cli.File, given: job.Job) -> Path {
+  (again, path) = settings.load<(job.Job, Path?)>(() => {
     file = cli.given<Options>().job
-    given = job.parse(settings.read_file(file.path()))
-    name = try given.recording?.file
+    parsed = job.parse(settings.read_file(file.path()))
+    name = parsed.recording?.file else return (parsed, none)
     folder = file.setting().parent_folder()
-    Path.read(if name.starts_with("/") { name } else { "{folder.path_text()}/{name}" })
-  })
+    (parsed, Path.read(if name.starts_with("/") { name } else { "{folder.path_text()}/{name}" }))
+  }) catch e {
+    fail Failure.bad_input("can't look for the recording: {e}")
+  }
+
+  if again != given {
+    fail Failure.bad_input("{job_file.text()}: it changed while it was being read")
+  }
+
+  path else fail Failure.bad_input("the recording's name isn't a path")
 }
 
 fn read_recording(options: Options, given: job.Job, named: job.Recording) -> Findings {
@@ -98,8 +106,7 @@ fn read_recording(options: Options, given: job.Job, named: job.Recording) -> Fin
 
   // This comes first, since a file that the program may edit can't be read as a config.
   refuse_to_replace(options.job.path(), "the job file", options.svg)
-  found = recording_path() catch e { fail Failure.bad_input("can't look for the recording: {e}") }
-  path = found else fail Failure.bad_input("the recording's name isn't a path")
+  path = recording_path(options.job, given)
   source = io.read(path) catch e { fail Failure.bad_input("{e}") }
   refuse_to_replace(path, "the recording", options.svg)
 
