@@ -491,6 +491,18 @@ test "a recording can't be used with --seed, or replaced by the picture" with sc
   })
 }
 
+fn expect_refused_as_folder(job_file: Str, svg: Str) {
+  expect run_command("{job_file} --svg {svg}") == CommandResult {
+    exit_code: 3,
+    stderr: "tamping: {svg}: the picture can't be written there, as that names a folder\n",
+  }
+}
+
+test "a picture can't be written to the job's folder, and the recording isn't blamed"
+    with scenarios {
+  with_recording(one_night, runs, () => expect_refused_as_folder("job.json", "."))
+}
+
 test "recorded faults that overlap are both named" with scenarios {
   csv = `
     fault,date,from_m,to_m,top,alignment,cant,twist
