@@ -503,6 +503,30 @@ test "a picture can't be written to the job's folder, and the recording isn't bl
   with_recording(one_night, runs, () => expect_refused_as_folder("job.json", "."))
 }
 
+test "however --svg names a folder, that's all that is said, with or without a recording"
+    with scenarios {
+  job_text = each(short_job(""), recorded_job("").replace("runs.csv", "data/runs.csv"))
+  scenarios.run(
+    main,
+    autostart: false,
+    files: [("north/job.json", job_text), ("north/data/runs.csv", runs), ("south/old.svg", "")],
+    () => {
+      for folder in [".", "..", "/", "north", "north/data", "north/data/..", "south"] {
+        expect_refused_as_folder("north/job.json", folder)
+      }
+
+      // These can only be the names of folders, although there's none.
+      for name in ["new", "north/job.json", "north/data/runs.csv"] {
+        for ending in ["/", "/.", "/.."] {
+          expect_refused_as_folder("north/job.json", "{name}{ending}")
+        }
+      }
+
+      expect printed_for("north/job.json --svg north/plan.svg") == printed_for("north/job.json")
+    },
+  )
+}
+
 test "recorded faults that overlap are both named" with scenarios {
   csv = `
     fault,date,from_m,to_m,top,alignment,cant,twist

@@ -26,5 +26,16 @@ expect_text out "Can't be met"
 expect_exit 2 "$PROGRAM" missing
 expect_text err 'no such file or folder'
 
+cp "$(dirname "$0")"/../examples/kirkholm.* .
+mkdir pictures
+ln -s pictures link
+for job in job.json kirkholm.json; do
+  for folder in . "$PWD" pictures link; do
+    expect_exit 3 "$PROGRAM" "$job" --svg "$folder"
+    echo "tamping: $folder: the picture can't be written there, as that names a folder" | diff - err
+    diff /dev/null out
+  done
+done
+
 expect_exit 0 "$PROGRAM" --help
 expect_text out usage
