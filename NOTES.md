@@ -99,3 +99,6 @@ None.
 - Recorded faults' labels are kept between the ends of the line, however crowded an end is.
 - A fault's line breaks off where it would run through the "Depot" label.
 - `--svg` refuses to replace the job file or its recording.
+- An `--svg` that names a folder is refused before the job is read. So is one that ends in `/`, `/.` or
+  `/..`, even if there's no such folder. For a link to a folder that the link itself is in, the exit
+  code is the same, but the message is that access is denied.

@@ -73,6 +73,14 @@ fn read_job(file: cli.File) -> job.Job {
   job.parse(source) catch e { fail refusal(file, e) }
 }
 
+fn refuse_folder(svg: cli.File) {
+  name = svg.text()
+  stat = io.stat(svg.path()) catch e { fail Failure.write_failed("{e}") }
+  if stat?.kind == :folder or ["/", "/.", "/.."].any(ending => name.ends_with(ending)) {
+    fail Failure.write_failed("{name}: the picture can't be written there, as that names a folder")
+  }
+}
+
 fn refuse_to_replace(input: Path, name: Str, svg: cli.File?) {
   file = svg else return
   is_input = io.is_same_file(file.path(), input) catch e { fail Failure.write_failed("{e}") }
@@ -133,6 +141,10 @@ fn run(options: Options) {
   claim before survey.find_faults(_, seed, _) {
     any job.parse(_) returned parsed { seed == (options.seed else parsed.seed) }
   }
+
+  // This comes first, since the program may edit all that's in such a folder, and so couldn't read
+  // a job there as a config.
+  if options.svg is some(file) { refuse_folder(file) }
 
   given = read_job(options.job)
   findings = match given.recording {
