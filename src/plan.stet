@@ -10,8 +10,9 @@ const search_budget = 300_000_000
 const tries_in_each_direction = 10
 
 pub data Plan {
-  shifts: List<Shift>,  // one for each possession
-  unmet: List<Fault>,   // the most urgent first
+  shifts: List<Shift>,          // one for each possession
+  unmet: List<Fault>,           // the most urgent first
+  stopped_early: Bool = false,  // whether a fault was left out once the search's budget was spent
 }
 
 spec fn is_shut_out(shifts: [Shift], fault: Fault) -> Bool {
@@ -24,6 +25,21 @@ spec fn is_outranked(shifts: [Shift], fault: Fault) -> Bool {
   every shift in shifts { not shift.could_make_room_for(fault) }
 }
 
+// Whether there'd be no room for it even if any one fault that isn't named went to another shift.
+spec fn is_beyond_one_move(shifts: [Shift], fault: Fault) -> Bool {
+  every at, shift in shifts {
+    every leaving in shift.possession.named.size..shift.faults.size {
+      not shift.has_room_instead(fault, leaving)
+        or every to, other in shifts { to == at or not other.has_room_for(shift.faults[leaving]) }
+    }
+  }
+}
+
+// Whether no unmet fault is one move from being met, or else the plan says that one may be.
+spec fn Plan.hides_no_move(self) -> Bool {
+  @stopped_early or every fault in @unmet { is_beyond_one_move(@shifts, fault) }
+}
+
 // Whether this is a sound plan for just these faults.
 pub spec fn Plan.is_for(self, job: Job, faults: [Fault]) -> Bool {
   are_for(@shifts, job)
@@ -31,6 +47,7 @@ pub spec fn Plan.is_for(self, job: Job, faults: [Fault]) -> Bool {
       times_booked(@shifts, fault) + @unmet.count_of(fault) == faults.count_of(fault)
     }
     and every fault in @unmet { is_shut_out(@shifts, fault) and is_outranked(@shifts, fault) }
+    and @hides_no_move()
 }
 
 // Whether it's a sound plan for the named faults and for those that have had their turn.
@@ -268,7 +285,7 @@ fn rebook(
 }
 
 // Fails if a possession can't treat the faults that it names.
-pub fn make(job: Job, faults: [Fault]) -> Plan uses nothing {
+pub fn make(job: Job, faults: [Fault], tries: Int = search_budget) -> Plan uses nothing {
   claim if job.possessions.all(possession => possession.named.is_empty()) { succeeds }
   claim if succeeds { are_for(result.shifts, job) }
 
@@ -298,13 +315,16 @@ pub fn make(job: Job, faults: [Fault]) -> Plan uses nothing {
     every fault in result.unmet { is_outranked(result.shifts, fault) }
   }
 
+  // Nor is one that moving another would fit, unless the plan says that the search stopped early.
+  claim if succeeds { result.hides_no_move() }
+
   claim if succeeds and are_apart(faults) {
     every shift in result.shifts { are_apart(shift.faults) }
   }
 
   Reserved { shifts: reserved, others } = Reserved.of(job, faults)
   by_urgency = most_urgent_first(others, job.limits)
-  var plan = Plan { shifts: copy reserved, unmet: [] }, done = 0, budget = search_budget
+  var plan = Plan { shifts: copy reserved, unmet: [] }, done = 0, budget = tries
   while done < by_urgency.size {
     // The plan is always sound for the faults that have had their turn. Only a rebooking sets
     // `done` back, and the budget limits those.

@@ -240,7 +240,8 @@ fn expect_none_one_move_away(seed: u64) {
   var rng = random.new(seed)
   for _ in 0..3 {
     (job, faults) = scattered_line(edit rng)
-    expect one_move_away(job, make(job, faults)) == []
+    plan = make(job, faults)
+    expect one_move_away(job, plan) == [] and not plan.stopped_early
   }
 }
 
@@ -250,6 +251,17 @@ test "no fault is unmet for want of moving one other" (seed: u64) {
 
 // Few seeds draw this case.
 test "nor is one when it's a later repacking that allows the move" { expect_none_one_move_away(39) }
+
+test "wherever the budget runs out, a plan that leaves such a fault says so" (seed: u64) {
+  var rng = random.new(seed)
+  (job, faults) = scattered_line(edit rng)
+  for most in [1, 100, 1_000, 10_000] {
+    plan = make(job, faults, tries: rng.below(most))
+    expect plan.stopped_early or one_move_away(job, plan) == []
+    expect not (plan.stopped_early and plan.unmet.is_empty())
+    expect passed_over(job, plan) == []
+  }
+}
 
 test "moving one fault aside never takes room from a more urgent one" (seed: u64) {
   var rng = random.new(seed)

@@ -168,6 +168,17 @@ pub spec fn Shift.could_make_room_for(self, fault: Fault) -> Bool {
     and is_time_enough(@tamper, work, low, high, (@possession.closes - @possession.opens).seconds())
 }
 
+// Whether it would have room if its fault at `leaving` were taken out.
+pub spec fn Shift.has_room_instead(self, fault: Fault, leaving: Int) -> Bool {
+  0 <= leaving < @faults.size
+    and fault.is_within(@limits, @possession.closes)
+    and can_treat_in(
+      @tamper,
+      @faults[..leaving] + @faults[leaving + 1..] + [fault],
+      (@possession.closes - @possession.opens).seconds(),
+    )
+}
+
 pub fn Shift.can_take(self, fault: Fault) -> Bool {
   claim result == @has_room_for(fault)
 
