@@ -8,9 +8,9 @@ None.
 2. The work and travel in a possession never exceed its hours.
 3. Each fault appears once, either in the plan or in the list of those that can't be met.
 4. No fault is listed as unmet while a possession that ends in time still has room for it, or would
-   have if its less urgent faults were taken out. Until the search's budget is spent, nor is one that
-   would fit if one other fault went to another possession. Faults that are named in `for` are never
-   taken out or moved.
+   have if its less urgent faults were taken out. Nor is one that would fit if one other fault went to
+   another possession, unless the report says that the search stopped early. Faults that are named in
+   `for` are never taken out or moved.
 5. The weekend that's named for an unmet fault is early enough, and no later one is. Unless it's marked
    "(past)" or "(after 2999)", a job file takes it and its hours, in place of any possession that it
    overlaps. It's marked "(past)" only if no possession that a job file takes could meet the fault.
@@ -64,7 +64,8 @@ None.
   met several less urgent ones. Urgency goes by deadline, and then by chainage. A fault that has room
   may be moved to another possession, or lose its room to a more urgent one, but is never dropped for a
   less urgent one.
-- The search for room is a quick one. README.md gives its limit.
+- The report says that the search stopped early whenever a fault was left out after its limit was
+  reached, whether or not a move would have helped. The picture doesn't say so.
 - A fault goes where it adds the least travel, and to the latest such possession, unless it's moved to
   make room. So an early weekend may go unused, and a fault may be treated just before its limit.
 - A fault that's over its limit at the survey is unmet. Its deadline is worked back from its growth,

@@ -1,8 +1,10 @@
 // Packs faults into possessions: the named ones where they belong, and then the most urgent first.
+part proofs/moves
+
 import ./fault { Fault, are_apart, are_by_urgency, chosen_are_apart, most_urgent_first }
 import ./job { BookingStep, Job }
 import ./reserve { Reserved }
-import ./shift { Shift, are_for, cannot_make_room, times_booked }
+import ./shift { Shift, are_for, cannot_make_room, gives_back_no_more, times_booked }
 
 // Making room is a search, so it has a budget: the times that it may try a fault against a shift.
 // That's a few seconds of work, and only a line of hundreds of kilometres spends it all.
@@ -25,14 +27,22 @@ spec fn is_outranked(shifts: [Shift], fault: Fault) -> Bool {
   every shift in shifts { not shift.could_make_room_for(fault) }
 }
 
+// Whether no shift has room for the fault, but for the one that it's in.
+spec fn is_stuck(shifts: [Shift], at: Int, fault: Fault) -> Bool {
+  every to, other in shifts { to == at or not other.has_room_for(fault) }
+}
+
+// Whether each unnamed fault of this shift either has nowhere to go, or wouldn't leave enough room.
+spec fn no_move_helps(shifts: [Shift], at: Int, fault: Fault) -> Bool {
+  shift = shifts.get(at) else return true
+  every leaving in shift.possession.named.size..shift.faults.size {
+    not shift.has_room_instead(fault, leaving) or is_stuck(shifts, at, shift.faults[leaving])
+  }
+}
+
 // Whether there'd be no room for it even if any one fault that isn't named went to another shift.
 spec fn is_beyond_one_move(shifts: [Shift], fault: Fault) -> Bool {
-  every at, shift in shifts {
-    every leaving in shift.possession.named.size..shift.faults.size {
-      not shift.has_room_instead(fault, leaving)
-        or every to, other in shifts { to == at or not other.has_room_for(shift.faults[leaving]) }
-    }
-  }
+  every at in 0..shifts.size { no_move_helps(shifts, at, fault) }
 }
 
 // Whether no unmet fault is one move from being met, or else the plan says that one may be.
@@ -50,9 +60,17 @@ pub spec fn Plan.is_for(self, job: Job, faults: [Fault]) -> Bool {
     and @hides_no_move()
 }
 
+// Whether the shifts are the reserved ones, with faults added that aren't named.
+spec fn build_on(shifts: [Shift], reserved: [Shift]) -> Bool {
+  shifts.size == reserved.size and every at, shift in shifts {
+    reserved[at].movable().is_empty() and shift.builds_on(reserved[at])
+  }
+}
+
 // Whether it's a sound plan for the named faults and for those that have had their turn.
 spec fn Plan.is_so_far(self, job: Job, reserved: [Shift], done: [Fault]) -> Bool {
   are_for(@shifts, job)
+    and build_on(@shifts, reserved)
     and every fault: Fault {
       times_booked(@shifts, fault) + @unmet.count_of(fault)
         == times_booked(reserved, fault) + done.count_of(fault)
@@ -63,6 +81,7 @@ spec fn Plan.is_so_far(self, job: Job, reserved: [Shift], done: [Fault]) -> Bool
       }
     }
     and every fault in @unmet { is_shut_out(@shifts, fault) and is_outranked(@shifts, fault) }
+    and @hides_no_move()
 }
 
 proof fn shifts_are_apart(shifts: [Shift], faults: [Fault]) {
@@ -84,13 +103,27 @@ fn Plan.book(edit self, job: Job, reserved: [Shift], by_urgency: [Fault], next: 
   proved require at < @shifts.size and @shifts[at].has_room_for(by_urgency[next])
   claim @is_so_far(job, reserved, by_urgency[..next + 1])
 
+  spec before = @shifts
   @shifts[at].add(by_urgency[next])
+  prove every fault in @unmet {
+    if is_beyond_one_move(before, fault) { is_beyond_one_move(@shifts, fault) }
+  } by {
+    fuller_allows_no_move(before, @shifts, fault)
+  }
 }
 
 // Lists the next of the faults as unmet.
-fn Plan.leave_out(edit self, job: Job, reserved: [Shift], by_urgency: [Fault], next: Size) {
+fn Plan.leave_out(
+  edit self,
+  job: Job,
+  reserved: [Shift],
+  by_urgency: [Fault],
+  next: Size,
+  budget: Int,
+) {
   proved require next < by_urgency.size and @is_so_far(job, reserved, by_urgency[..next])
   proved require are_by_urgency(by_urgency, job.limits) and is_shut_out(@shifts, by_urgency[next])
+  proved require budget <= 0 or is_beyond_one_move(@shifts, by_urgency[next])
   claim @is_so_far(job, reserved, by_urgency[..next + 1])
 
   // All that's booked so far is named, or at least as urgent.
@@ -102,6 +135,7 @@ fn Plan.leave_out(edit self, job: Job, reserved: [Shift], by_urgency: [Fault], n
   }
 
   @unmet.push(fault)
+  if budget <= 0 { @stopped_early = true }
 }
 
 // How much further the tamper has to go out to take in this fault.
@@ -211,15 +245,33 @@ fn places_in(shifts: [Shift]) -> Places {
 
 // Looks for a booked fault that could go to another shift, and leave room for this one.
 fn move_one_aside(reserved: [Shift], shifts: [Shift], fault: Fault, edit budget: Int) -> Places? {
+  proved require build_on(shifts, reserved)
+  claim if result is none and budget > 0 { is_beyond_one_move(shifts, fault) }
+
   if budget <= 0 { return none }
 
   for at, shift in shifts {
-    if not reserved[at].can_take(fault) { continue }
+    invariant every tried in 0..at { no_move_helps(shifts, tried, fault) }
+
+    if not reserved[at].can_take(fault) {
+      proof no_move_helps_without_room(reserved, shifts, at, fault)
+      continue
+    }
+
     budget -= shift.faults.size
-    for moved in shift.movable() {
-      if not shift.can_take_instead(fault, moved) { continue }
+    for leaving in shift.possession.named.size..shift.faults.size {
+      invariant every tried in shift.possession.named.size..leaving {
+        not shift.has_room_instead(fault, tried) or is_stuck(shifts, at, shift.faults[tried])
+      }
+
+      if not shift.can_take_instead(fault, leaving) { continue }
+      moved = shift.faults[leaving]
       budget -= shifts.size
       for to, other in reverse shifts {
+        invariant every tried in to..shifts.size {
+          tried == at or not shifts[tried].has_room_for(moved)
+        }
+
         if to == at or not other.can_take(moved) { continue }
         var places = places_in(shifts)
         places[moved.number] = to
@@ -241,9 +293,17 @@ fn make_room(
   fault: Fault,
   edit budget: Int,
 ) -> Places? {
-  proved require are_for(reserved, job)
+  proved require are_for(reserved, job) and build_on(shifts, reserved)
+  claim if result is none and budget > 0 { is_beyond_one_move(shifts, fault) }
 
-  if not reserved.any(shift => shift.can_take(fault)) { return none }
+  if not reserved.any(shift => shift.can_take(fault)) {
+    prove every at in 0..shifts.size { no_move_helps(shifts, at, fault) } by {
+      no_move_helps_without_room(reserved, shifts, at, fault)
+    }
+
+    return none
+  }
+
   if move_one_aside(reserved, shifts, fault, edit budget) is some(places) { return places }
 
   cost = 2 * tries_in_each_direction * (shifts.sum(shift => shift.faults.size) + 1) * shifts.size
@@ -277,7 +337,7 @@ fn rebook(
     } else if move_one_aside(reserved, plan.shifts, fault, edit budget) is some(moved) {
       return rebook(job, reserved, by_urgency[..done + 1], moved, edit budget)
     } else {
-      plan.leave_out(job, reserved, by_urgency, done)
+      plan.leave_out(job, reserved, by_urgency, done, budget)
     }
   }
 
@@ -337,7 +397,7 @@ pub fn make(job: Job, faults: [Fault], tries: Int = search_budget) -> Plan uses 
     } else if make_room(job, reserved, plan.shifts, fault, edit budget) is some(places) {
       (plan, done) = rebook(job, reserved, by_urgency[..done + 1], places, edit budget)
     } else {
-      plan.leave_out(job, reserved, by_urgency, done)
+      plan.leave_out(job, reserved, by_urgency, done, budget)
       done += 1
     }
   }

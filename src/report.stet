@@ -100,6 +100,10 @@ pub fn write(job: Job, plan: Plan, finished: [Int] = []) -> Text uses nothing {
   for shift in plan.shifts { text.add("\n{shift_section(job, shift)}") }
   if not plan.unmet.is_empty() {
     text.add("\n{unmet_section(job, plan.unmet)}")
+    if plan.stopped_early {
+      text.add("The search stopped early, so moving one fault might make room for another.\n")
+    }
+
     text.add("\n{request_section(Requests.of(job, plan.unmet))}")
   }
 

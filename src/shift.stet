@@ -111,6 +111,15 @@ pub type Shift {
   claim @trip.low == @tamper.depot or any fault in @faults { fault.start == @trip.low }
   claim @trip.high == @tamper.depot or any fault in @faults { fault.end == @trip.high }
 
+// Whether it's the earlier shift, with any number of faults added.
+pub spec fn Shift.builds_on(self, earlier: Shift) -> Bool {
+  @possession == earlier.possession
+    and @tamper == earlier.tamper
+    and identical(@limits, earlier.limits)
+    and earlier.faults.size <= @faults.size
+    and identical(@faults[..earlier.faults.size], earlier.faults)
+}
+
 pub spec fn times_booked(shifts: [Shift], fault: Fault) -> Int {
   shifts.sum(shift => shift.faults.count_of(fault))
 }
@@ -185,16 +194,26 @@ pub fn Shift.can_take(self, fault: Fault) -> Bool {
   @ends_in_time_for(fault) and @seconds_with(fault) <= @possession.length().seconds()
 }
 
-// Whether it could take the fault in place of `leaving`, which is one of its own.
-pub fn Shift.can_take_instead(self, fault: Fault, leaving: Fault) -> Bool {
+pub fn Shift.can_take_instead(self, fault: Fault, leaving: Size) -> Bool {
+  require leaving < @faults.size
+  claim result == @has_room_instead(fault, leaving)
+
   // Only a fault at one end of the trip shortens it by leaving.
-  var trip = Trip { ..@trip, work: @trip.work - leaving.length() }
-  if leaving.start == @trip.low or leaving.end == @trip.high {
-    trip = Trip.idle(@tamper)
-    for other in @faults {
-      if other.number != leaving.number { trip = trip.including(other) }
-    }
+  own = @faults[leaving]
+  var trip = Trip { ..@trip, work: @trip.work - own.length() }
+  if own.start == @trip.low or own.end == @trip.high {
+    (before, after) =
+      (Trip.through(@tamper, @faults[..leaving]), Trip.through(@tamper, @faults[leaving + 1..]))
+    trip = Trip { ..trip, low: min(before.low, after.low), high: max(before.high, after.high) }
   }
+
+  spec kept = @faults[..leaving] + @faults[leaving + 1..]
+  prove trip.work == total_length(kept)
+  prove trip.low == lowest(@tamper.depot, kept)
+  prove trip.high == highest(@tamper.depot, kept)
+  prove trip.including(fault).work == total_length(kept + [fault])
+  prove trip.including(fault).low == lowest(@tamper.depot, kept + [fault])
+  prove trip.including(fault).high == highest(@tamper.depot, kept + [fault])
 
   trip.including(fault).seconds(@tamper) <= @possession.length().seconds()
     and @ends_in_time_for(fault)
@@ -212,6 +231,16 @@ pub fn Shift.add(edit self, fault: Fault) {
     if @could_make_room_for(other) { (old self).could_make_room_for(other) }
   } by {
     adding_makes_no_room(old self, self, fault, other)
+  }
+
+  claim every other: Fault {
+    every leaving in 0..@faults.size {
+      if @has_room_instead(other, leaving) {
+        (old self).has_room_instead(other, leaving) or (old self).has_room_for(other)
+      }
+    }
+  } by {
+    adding_frees_no_room(old self, self, fault, other, leaving)
   }
 
   @trip = @trip.including(fault)

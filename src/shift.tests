@@ -36,10 +36,10 @@ test "faults on the way share the travel" {
 
 test "a fault that leaves gives up its work, and its travel too if it's at the end of the trip" {
   // These take 0.1 h each to tamp, and the whole trip takes 2.19 h.
-  (near, far) = (fault_at(2_000, 50, 30.0), fault_at(9_950, 50, 30.0))
   var shift = shift_of(2h + 684s)
-  shift.offer(near)
-  shift.offer(far)
+  shift.offer(fault_at(2_000, 50, 30.0))
+  shift.offer(fault_at(9_950, 50, 30.0))
+  (near, far) = (0, 1)
   expect shift.can_take_instead(fault_at(3_000, 50, 30.0), near)
   expect not shift.can_take_instead(fault_at(3_000, 51, 30.0), near)
   expect shift.can_take_instead(fault_at(3_000, 700, 30.0), far)

@@ -11,6 +11,7 @@ from fractions import Fraction
 from xml.etree import ElementTree
 
 LENGTH, DEPOT, WORKING, TRAVEL, HOURS = 10_000_000, 5_000_000, 900, 250_000, 48
+STOPPED = "\nThe search stopped early, so moving one fault might make room for another."
 saturdays = [datetime.date(2027, 1, 9) + datetime.timedelta(weeks=n) for n in range(520)]
 weekends = [{"date": str(day), "hours": HOURS} for day in saturdays]
 
@@ -38,7 +39,7 @@ def times(text):
 
 
 def faults(section):
-    for row in section.splitlines()[2:]:
+    for row in section.removesuffix(STOPPED).splitlines()[2:]:
         number, start, end = row.split()[:3]
         yield int(number[1:]), int(start), int(end), times(row)[0], row
 
@@ -93,7 +94,7 @@ for number, start, end, deadline, row in faults(unmet):
         assert hundredths(*metres(sorted(kept + [(start, end)]))) > 100 * HOURS, (row, closes)
 
 # One tamper can reach only a part of so long a line before the limits do.
-assert planned > 1_000 and len(numbers) > 10_000
+assert planned > 1_000 and len(numbers) > 10_000 and unmet.endswith(STOPPED)
 assert f"{len(numbers):,} faults: {planned:,} planned" in summary
 assert sorted(numbers) == list(range(1, len(numbers) + 1))
 

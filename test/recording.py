@@ -92,6 +92,8 @@ report, svg = run()
 assert run() == (report, svg), "the order of the rows changed something"
 
 summary, recorded, *shifts, unmet, _ = report.split("\n\n")
+unmet, stopped = unmet.rsplit("\n", 1)
+assert stopped == "The search stopped early, so moving one fault might make room for another."
 assert f" {len(faults):,} faults: " in summary
 assert recorded.splitlines()[1:] == [
     *(f"F{number}, {faults[number][2]}" for number in sorted(faults)),
