@@ -15,7 +15,7 @@ HEADER = "fault,date,from_m,to_m,top,alignment,cant,twist"
 MEASURES = HEADER.split(",")[4:]
 SURVEY, MIDNIGHT = date(2027, 1, 4), datetime(2027, 1, 4)
 LIMITS = dict(zip(MEASURES, ["20.1", "16.3", "14.7", "12.3456"]))
-ASSUMED = dict(zip(MEASURES, ["0.06", "0.045", "0.001", "0.035"]))
+ASSUMED = dict(zip(MEASURES, ["0.025", "0.015", "0.001", "0.012"]))
 rng = random.Random(1)
 
 
