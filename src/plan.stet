@@ -7,8 +7,10 @@ import ./reserve { Reserved }
 import ./shift { Shift, are_for, cannot_make_room, gives_back_no_more, times_booked }
 
 // Making room is a search, so it has a budget: the times that it may try a fault against a shift.
-// That's a few seconds of work, and only a line of hundreds of kilometres spends it all.
-const search_budget = 300_000_000
+// That's a few seconds of work. Repackings would soon spend it all, so the last of it is kept for
+// moving one fault aside.
+const search_budget = 400_000_000
+const kept_for_moves = 100_000_000
 const tries_in_each_direction = 10
 
 pub data Plan {
@@ -307,7 +309,7 @@ fn make_room(
   if move_one_aside(reserved, shifts, fault, edit budget) is some(places) { return places }
 
   cost = 2 * tries_in_each_direction * (shifts.sum(shift => shift.faults.size) + 1) * shifts.size
-  if cost > budget { return none }
+  if cost > budget - kept_for_moves { return none }
   budget -= cost
   places_in(try repack(job, reserved, shifts.flat_map(shift => copy shift.movable()) + [fault]))
 }

@@ -263,6 +263,13 @@ test "wherever the budget runs out, a plan that leaves such a fault says so" (se
   }
 }
 
+test "wherever the repackings stop, the moves go on to the end" (seed: u64) {
+  var rng = random.new(seed)
+  (job, faults) = scattered_line(edit rng)
+  plan = make(job, faults, tries: kept_for_moves + rng.below(10_000))
+  expect one_move_away(job, plan) == [] and not plan.stopped_early
+}
+
 test "moving one fault aside never takes room from a more urgent one" (seed: u64) {
   var rng = random.new(seed)
   (job, faults) = scattered_line(edit rng)

@@ -64,3 +64,7 @@ def plan(count, length, hours):
 report, one_move_away = plan(1_200, 40_000, 1)
 assert one_move_away == [] and STOPPED not in report, one_move_away
 assert os.times().children_user + os.times().children_system < 10
+
+# This one reaches the search's limit, and has such faults.
+report, one_move_away = plan(2_000, 67_000, 2)
+assert one_move_away and f"\n{STOPPED}\n\nWeekends to ask for" in report
