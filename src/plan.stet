@@ -172,9 +172,8 @@ fn cheapest_shift(shifts: [Shift], fault: Fault) -> Size? {
       none => is_shut_out(shifts[..at], fault)
     }
 
-    if not shift.can_take(fault) { continue }
     cost = shift.trip.including(fault).span() - shift.trip.span()
-    if best is none or cost <= least {
+    if (best is none or cost <= least) and shift.can_take(fault) {
       best = at
       least = cost
     }

@@ -65,6 +65,14 @@ pub fn Trip.seconds(self, tamper: Tamper) -> Int {
   scaled.ceil_div(tamper.working_speed * tamper.travel_speed)
 }
 
+// The search asks this hundreds of millions of times, so it doesn't divide.
+fn Trip.fits_in(self, tamper: Tamper, length: Duration) -> Bool {
+  claim result == is_time_enough(tamper, @work, @low, @high, length.seconds())
+
+  3600 * (@work * tamper.travel_speed + @travel() * tamper.working_speed)
+    <= length.seconds() * tamper.working_speed * tamper.travel_speed
+}
+
 // It's rounded up to what a job file can say, so that the planner can ask for just that.
 pub fn Trip.hours(self, tamper: Tamper) -> Hundredths {
   Hundredths.units(@seconds(tamper).ceil_div(hundredth_of_an_hour.seconds()))
@@ -146,8 +154,6 @@ pub fn Shift.movable(self) -> [Fault] { @faults[@possession.named.size..] }
 
 pub fn Shift.seconds(self) -> Int { @trip.seconds(@tamper) }
 
-pub fn Shift.seconds_with(self, fault: Fault) -> Int { @trip.including(fault).seconds(@tamper) }
-
 pub fn Shift.ends_in_time_for(self, fault: Fault) -> Bool {
   fault.is_within(@limits, @possession.closes)
 }
@@ -191,9 +197,10 @@ pub spec fn Shift.has_room_instead(self, fault: Fault, leaving: Int) -> Bool {
 pub fn Shift.can_take(self, fault: Fault) -> Bool {
   claim result == @has_room_for(fault)
 
-  @ends_in_time_for(fault) and @seconds_with(fault) <= @possession.length().seconds()
+  @trip.including(fault).fits_in(@tamper, @possession.length()) and @ends_in_time_for(fault)
 }
 
+// `leaving` is the index of one of its own faults.
 pub fn Shift.can_take_instead(self, fault: Fault, leaving: Size) -> Bool {
   require leaving < @faults.size
   claim result == @has_room_instead(fault, leaving)
@@ -215,8 +222,7 @@ pub fn Shift.can_take_instead(self, fault: Fault, leaving: Size) -> Bool {
   prove trip.including(fault).low == lowest(@tamper.depot, kept + [fault])
   prove trip.including(fault).high == highest(@tamper.depot, kept + [fault])
 
-  trip.including(fault).seconds(@tamper) <= @possession.length().seconds()
-    and @ends_in_time_for(fault)
+  trip.including(fault).fits_in(@tamper, @possession.length()) and @ends_in_time_for(fault)
 }
 
 pub fn Shift.add(edit self, fault: Fault) {

@@ -17,7 +17,9 @@ test "a fault fits when the work and the run there and back use every second, an
 
 test "part of a second counts as a whole one" {
   // One metre takes 7.2 s to tamp, and 0.36 s to come back from.
-  expect shift_of(1h).seconds_with(fault_at(0, 1, 30.0)) == 8
+  fault = fault_at(0, 1, 30.0)
+  expect Trip.through(sample_tamper, [fault]).seconds(sample_tamper) == 8
+  expect shift_of(8s).can_take(fault) and not shift_of(7s).can_take(fault)
 }
 
 test "the possession has to close before the limit, even if the work would be done by then" {
