@@ -194,7 +194,12 @@ fn book_each(edit shifts: List<Shift>, job: Job, faults: [Fault]) -> List<Fault>
   claim every fault in result { is_shut_out(shifts, fault) }
 
   var left = List<Fault>()
-  for fault in faults {
+  for done, fault in faults {
+    invariant every other: Fault {
+      times_booked(shifts, other) + left.count_of(other)
+        == times_booked(old shifts, other) + faults[..done].count_of(other)
+    }
+
     // One pass is enough, since a shift only gets fuller.
     invariant every other in left { is_shut_out(shifts, other) }
 
