@@ -215,9 +215,6 @@ pub fn Shift.can_take_instead(self, fault: Fault, leaving: Size) -> Bool {
   }
 
   spec kept = @faults[..leaving] + @faults[leaving + 1..]
-  prove trip.work == total_length(kept)
-  prove trip.low == lowest(@tamper.depot, kept)
-  prove trip.high == highest(@tamper.depot, kept)
   prove trip.including(fault).work == total_length(kept + [fault])
   prove trip.including(fault).low == lowest(@tamper.depot, kept + [fault])
   prove trip.including(fault).high == highest(@tamper.depot, kept + [fault])

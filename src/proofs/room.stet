@@ -73,9 +73,6 @@ proof fn room_is_time_for_all(shift: Shift, fault: Fault) {
         shift.faults + [fault],
         (shift.possession.closes - shift.possession.opens).seconds(),
       ))
-
-  prove shift.trip.low == lowest(shift.tamper.depot, shift.faults)
-  prove shift.trip.high == highest(shift.tamper.depot, shift.faults)
 }
 
 // Giving up a fault that was added later leaves no more room than the shift had before it.
@@ -115,7 +112,6 @@ proof fn adding_frees_no_room(
   } else {
     spec kept = before.faults[..leaving] + before.faults[leaving + 1..]
     spec all = after.faults[..leaving] + after.faults[leaving + 1..] + [fault]
-    prove identical(all, kept + [added] + [fault])
     fewer_take_no_longer(
       before.tamper,
       kept + [fault],

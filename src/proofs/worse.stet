@@ -61,16 +61,6 @@ spec fn is_inside(trend: Trend, margin: Int, micros: Int) -> Bool {
   trend.per_day * micros * 1_000_000_000_000_000 < margin * trend.parts_per_mm * 86_400_000_000
 }
 
-proof fn steeper_is_sooner(trend: Trend, margin: Int, worse: Trend, less: Int, micros: Int) {
-  require less <= margin, is_no_steeper(trend, worse)
-  require margin > 0 or is_no_steeper(worse, trend)
-  claim if is_inside(worse, less, micros) { is_inside(trend, margin, micros) }
-
-  if micros > 0 or margin <= 0 {
-    prove trend.per_day * worse.parts_per_mm * micros <= worse.per_day * trend.parts_per_mm * micros
-  }
-}
-
 proof fn worse_is_no_lower(
   trend: Trend,
   latest: Reading,
@@ -91,10 +81,7 @@ proof fn worse_is_no_lower(
 
   spec micros = elapsed.micros() + 86_400_000_000 * days_apart(latest.date, surveyed)
   spec before = margin(latest, measure, limit)
-  spec after = margin(worse_latest, measure, limit)
   prove trend.is_below(limit, elapsed) == is_inside(trend, before, micros)
-  prove worse.is_below(limit, elapsed) == is_inside(worse, after, micros)
-  steeper_is_sooner(trend, before, worse, after, micros)
 }
 
 // While a measure is under its limit, a worse latest reading of it never puts the deadline later.
