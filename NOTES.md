@@ -45,6 +45,8 @@ None.
 - A rate is always taken to the latest reading, so a steep rise between two earlier ones doesn't count.
   Readings of 8, 8.9 and 9 mm, at 0, 60 and 90 days, give 0.012 mm a day if less is assumed, although
   the first two show 0.015.
+- Rule 17 compares readings of one date. A new reading on a later date that's below the forecast puts
+  the deadline later, even if it's higher than the one before.
 - A measure that's already over its limit is worked back at its rate. So a worse reading of it may give
   a later deadline, though never one after that reading.
 - The measure that's named for a recorded fault is the first to reach its limit, by however little. If
@@ -86,12 +88,9 @@ None.
 - The booking step plays no part in the "Can't be met" table, the picture or the hours that a `for`
   needs. So a fault may be asked for earlier than the weekend that it needs, or be under "None found
   for", because its exact hours fit there and whole steps don't.
-- A weekend to ask for never opens later than 00:00. So a weekend whose possession on offer opens at
-  00:00 on the Saturday gets no line, even if its Sunday is free.
 - A fault that's due early on a Saturday joins its own weekend first, and that possession then has to
   close before its limit, even if that leaves other faults under "None found for".
-- Times have no zone, and clock changes are ignored. Hours are printed rounded up, and deadlines
-  rounded down to the minute.
+- Times have no zone. Hours are printed rounded up, and deadlines rounded down to the minute.
 - The chart runs from the survey to the last unmet fault's deadline, but for at least 8 and at most 26
   weeks after the last possession closes, or after the survey if there's none. A deadline or a needed
   weekend outside that is drawn in the margin, so only the text gives its date.
