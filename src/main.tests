@@ -5,16 +5,18 @@ import time
 import server/scenarios { CommandResult, read_file, run_command, write_file }
 import ./fault { Fault }
 import ./need { Need }
-import ./samples { survey_day }
-
-const example: Str = embed "../examples/ashby.json"
+import ./geometry { Geometry }
+import ./command/jobs {
+  JobFile, TamperEntry, ashby_json, assumed_growth, drawn_job, kirkholm_csv, kirkholm_json,
+  one_night_job, recorded_job, short_job, slow_job,
+}
 
 fn with_job(job_text: Str, scene: fn()) {
   scenarios.run(main, autostart: false, files: [("job.json", job_text)], scene)
 }
 
 test "every fault of the example is printed once" with scenarios {
-  with_job(example, () => {
+  with_job(ashby_json, () => {
     result = run_command("job.json")
     expect result.exit_code == 0 and result.stderr == ""
     expect result.stdout.starts_with("Ashby to Kirkholm\n40,000 m surveyed on Mon 2027-01-04.")
@@ -26,7 +28,7 @@ test "every fault of the example is printed once" with scenarios {
 }
 
 test "a run repeats exactly, and --seed replaces the job's seed" with scenarios {
-  with_job(example, () => {
+  with_job(ashby_json, () => {
     first = run_command("job.json")
     expect run_command("job.json") == first
     expect run_command("job.json --seed 2") == first
@@ -35,7 +37,7 @@ test "a run repeats exactly, and --seed replaces the job's seed" with scenarios 
 }
 
 test "a job that's missing or wrong is refused with 2" with scenarios {
-  with_job(example.replace("02-13", "02-12"), () => {
+  with_job(short_job.with_weekends([`{"date": "2027-02-12", "hours": 8}`]).source(), () => {
     expect run_command("x")
       == CommandResult { exit_code: 2, stderr: "tamping: \"x\": no such file or folder\n" }
     expect run_command("job.json") == CommandResult {
@@ -48,7 +50,7 @@ test "a job that's missing or wrong is refused with 2" with scenarios {
 }
 
 test "--svg saves the picture, the same each time, and the report is still printed" with scenarios {
-  with_job(example, () => {
+  with_job(ashby_json, () => {
     expect run_command("job.json --svg a.svg") == run_command("job.json")
     expect run_command("job.json --svg b.svg").exit_code == 0
     expect read_file("a.svg")?.starts_with("<svg ") == true
@@ -57,35 +59,23 @@ test "--svg saves the picture, the same each time, and the report is still print
 }
 
 test "the example's chart runs on to F49's deadline" with scenarios {
-  with_job(example, () => {
+  with_job(ashby_json, () => {
     expect run_command("job.json --svg a.svg").exit_code == 0
     expect read_file("a.svg")?.contains(">after 2027-08-05<") == true
   })
 }
 
 test "the picture never replaces the job, and one that can't be saved gives 3" with scenarios {
-  with_job(example, () => {
+  with_job(ashby_json, () => {
     expect run_command("job.json --svg ./job.json")
       == CommandResult { exit_code: 2, stderr: "tamping: the picture would replace the job file\n" }
-    expect read_file("job.json") == example
+    expect read_file("job.json") == ashby_json
     expect run_command("job.json --svg missing/a.svg").exit_code == 3
   })
 }
 
-// A job on the example's line, with the depot at one end. `weekends` is what goes in that list.
-fn slow_job(surveyed: Str, travel_speed: Str, weekends: Str) -> Text {
-  """
-    \{
-      "length_m": 40000, "seed": 2, "surveyed": "{surveyed}",
-      "tamper": \{"working_m_per_hour": 250, "travel_km_per_hour": {travel_speed}},
-      "limits_mm": \{"top": 20, "alignment": 16, "cant": 14, "twist": 12},
-      "weekends": [{weekends}]
-    }
-    """
-}
-
 test "a fault that takes over 72 hours isn't said to need some weekend" with scenarios {
-  with_job(slow_job("2027-01-04", "1", ""), () => {
+  with_job(slow_job("2027-01-04", 1).source(), () => {
     row = run_command("job.json").stdout.lines().first_where(line => line.contains("F55 "))
       else panic("every fault is listed")
     expect row.contains("more than a weekend") and row.contains(" 78.36 ")
@@ -95,15 +85,15 @@ test "a fault that takes over 72 hours isn't said to need some weekend" with sce
 type Granted = met | unmet | refused
 
 // Writes a weekend into a job file, and plans the fault alone.
-fn grant(surveyed: Str, travel_speed: Str, fault: Fault, date: Str, hours: Str) -> Granted {
+fn grant(file: JobFile, fault: Fault, date: Str, hours: Str) -> Granted {
   weekend = "\{\"date\": \"{date}\", \"hours\": {hours}}"
-  granted = job.parse(slow_job(surveyed, travel_speed, weekend)) catch _ { return :refused }
+  granted = job.parse(file.with_weekends([weekend]).source()) catch _ { return :refused }
   if plan.make(granted, [fault]).unmet.is_empty() { :met } else { :unmet }
 }
 
 test "a job file takes each printed need, unless it's marked, and then the fault is met" {
-  (surveyed, speed) = (each("1900-01-01", "2027-01-10", "2999-09-01"), each("1", "30"))
-  given = job.parse(slow_job(surveyed, speed, ""))
+  file = slow_job(each("1900-01-01", "2027-01-10", "2999-09-01"), each(1, 30))
+  given = job.parse(file.source())
   faults = survey.find_faults(given.length, given.seed, given.surveyed)
   rows = report.write(given, plan.make(given, faults)).lines().map(line => copy line)
   for fault in faults {
@@ -117,38 +107,32 @@ test "a job file takes each printed need, unless it's marked, and then the fault
       saturday = time.Date.parse(date) else panic("that's a date")
       next = "{time.date(saturday.start_of_day() + 168h)}"
       less = ((hours.to_float() else panic("that's a number")) - 0.01).to_fixed(2)
-      expect grant(surveyed, speed, fault, date, hours) == :met
-      expect grant(surveyed, speed, fault, date, less) == :unmet
-      expect grant(surveyed, speed, fault, next, hours)
-        == if next < "3000" { :unmet } else { :refused }
+      expect grant(file, fault, date, hours) == :met
+      expect grant(file, fault, date, less) == :unmet
+      expect grant(file, fault, next, hours) == if next < "3000" { :unmet } else { :refused }
     } else {
-      expect weekend == "Sat {date} {if date < surveyed { "(past)" } else { "(after 2999)" }}"
-      expect grant(surveyed, speed, fault, date, hours) == :refused
+      expect weekend == "Sat {date} {if date < file.surveyed { "(past)" } else { "(after 2999)" }}"
+      expect grant(file, fault, date, hours) == :refused
     }
   }
 }
 
 // Changes one byte of the example, or truncates it there.
 test "a damaged job is read or refused, without a panic" (position: u16, new_byte: u8?) {
-  var source = copy example.bytes
+  var source = copy ashby_json.bytes
   index = Int(position) % source.size
   if new_byte is some(byte) { source[index] = byte } else { source.truncate(index) }
   _ = job.parse(source) catch e { expect not e.message.is_empty() }
 }
 
 test "a fault that can still be met on the Sunday of the survey isn't marked past" with scenarios {
-  with_job(slow_job("2027-01-10", "30", "").replace(`"twist": 12`, `"twist": 8`), () => {
+  var file = slow_job("2027-01-10", 30)
+  file.limits_mm.twist = 8.0
+  with_job(file.source(), () => {
     row = run_command("job.json").stdout.lines().first_where(line => line.contains("F9 "))
       else panic("every fault is listed")
     expect row.contains("Tue 2027-01-12 20:52  Sun 2027-01-10  ")
   })
-}
-
-// Returns the job with these entries added to its weekends.
-fn with_weekends(job_text: Str, entries: [Text]) -> Text {
-  (head, some(rest)) = job_text.cut_text(`"weekends": [`) else panic("a job has weekends")
-  comma = if entries.is_empty() or rest.trim().starts_with("]") { "" } else { "," }
-  "{head}\"weekends\": [{entries.join(",")}{comma}{rest}"
 }
 
 // Whether the report lists the fault under a possession that opens at 00:00 on this date.
@@ -160,49 +144,26 @@ fn is_treated_on(printed: Str, date: Str, number: Int) -> Bool {
 
 test "the weekend that's won for F49 treats it, though F12 and F14 are more urgent" with scenarios {
   won = `{ "date": "2027-07-31", "hours": 2.01, "for": [49] }`
-  with_job(with_weekends(example, [won]), () => {
+  with_job(JobFile.read(ashby_json).with_weekends([won]).source(), () => {
     result = run_command("job.json")
     expect result.stderr == "" and is_treated_on(result.stdout, "2027-07-31", 49)
   })
 }
 
-// A short line whose tamper is slow enough to leave faults unmet. It's surveyed on any day of the
-// week, and some of its weekends have a possession on offer.
-fn drawn_job(edit rng: random.Rng) -> Text {
-  var weekends = List<Text>()
-  for week in 0..rng.below(12) {
-    if rng.below(2) == 0 { continue }
-    date = time.date(survey_day + 24h * (12 + 7 * week + rng.below(2)))
-    opens = "0{rng.below(5)}:00"
-    weekends.push("\{\"date\": \"{date}\", \"opens\": \"{opens}\", \"hours\": {1 + rng.below(3)}}")
-  }
-
-  surveyed = time.date(survey_day + 24h * rng.below(7))
-  working = [4, 20, 100][rng.below(3)]
-  """
-    \{
-      "length_m": 6000, "seed": {rng.below(1_000)}, "surveyed": "{surveyed}",
-      "tamper": \{"working_m_per_hour": {working}, "travel_km_per_hour": 20, "depot_m": 2000},
-      "limits_mm": \{"top": 16, "alignment": 13, "cant": 11, "twist": 9},
-      "weekends": [{weekends.join(",")}]
-    }
-    """
-}
-
-fn planned(job_text: Str) -> (job.Job, plan.Plan) {
-  given = job.parse(job_text)
+fn planned(file: JobFile) -> (job.Job, plan.Plan) {
+  given = job.parse(file.source())
   (given, plan.make(given, survey.find_faults(given.length, given.seed, given.surveyed)))
 }
 
-fn report_for(job_text: Str) -> Text {
-  (given, made) = planned(job_text)
+fn report_for(file: JobFile) -> Text {
+  (given, made) = planned(file)
   report.write(given, made)
 }
 
 test "a needed weekend that's won for its fault meets it, whatever else is unmet" (seed: u64) {
   var rng = random.new(seed)
-  job_text = drawn_job(edit rng)
-  (given, made) = planned(job_text)
+  file = drawn_job(edit rng)
+  (given, made) = planned(file)
   for fault in made.unmet {
     need = Need.of(given, fault)
     :open(date) = need.weekend else continue
@@ -210,42 +171,33 @@ test "a needed weekend that's won for its fault meets it, whatever else is unmet
     if given.possessions.any(other => other.opens < closes and opens < other.closes) { continue }
 
     won = "\{\"date\": \"{date}\", \"hours\": {need.hours}, \"for\": [{fault.number}]}"
-    expect is_treated_on(report_for(with_weekends(job_text, [won])), "{date}", fault.number)
+    expect is_treated_on(report_for(file.with_weekends([won])), "{date}", fault.number)
   }
 }
 
-// Five faults on 6 km. `weekends` is what goes in that list.
-fn short_job(weekends: Str) -> Text {
-  """
-    \{
-      "length_m": 6000, "seed": 190, "surveyed": "2027-01-04",
-      "tamper": \{"working_m_per_hour": 100, "travel_km_per_hour": 20},
-      "limits_mm": \{"top": 15, "alignment": 12, "cant": 11, "twist": 9},
-      "weekends": [{weekends}]
-    }
-    """
-}
-
-const wrongly_named = [
+const wrongly_named: List<(List<Text>, Text)> = [
   (
-    `{"date": "2027-01-09", "hours": 8, "for": [6]}`,
+    [`{"date": "2027-01-09", "hours": 8, "for": [6]}`],
     "F6 isn't one of the line's faults, for this seed",
   ),
   (
-    `{"date": "2027-01-09", "hours": 8, "for": [0]}`,
+    [`{"date": "2027-01-09", "hours": 8, "for": [0]}`],
     "F0 isn't one of the line's faults, for this seed",
   ),
-  (`{"date": "2027-01-09", "hours": 0.36, "for": [1, 1]}`, "F1 is named twice"),
+  ([`{"date": "2027-01-09", "hours": 0.36, "for": [1, 1]}`], "F1 is named twice"),
   (
-    `{"date": "2027-01-09", "hours": 8, "for": [1]}, {"date": "2027-01-16", "hours": 8, "for": [3, 1]}`,
+    [
+      `{"date": "2027-01-09", "hours": 8, "for": [1]}`,
+      `{"date": "2027-01-16", "hours": 8, "for": [3, 1]}`,
+    ],
     "F1 is named twice",
   ),
   (
-    `{"date": "2027-01-16", "hours": 8, "for": [2]}`,
+    [`{"date": "2027-01-16", "hours": 8, "for": [2]}`],
     "the possession on 2027-01-16 doesn't close before F2 reaches its limit, on Thu 2027-01-14 04:45",
   ),
   (
-    `{"date": "2027-01-30", "hours": 2.02, "for": [1, 5]}`,
+    [`{"date": "2027-01-30", "hours": 2.02, "for": [1, 5]}`],
     "the possession on 2027-01-30 needs 2.03 hours for the faults that it names",
   ),
 ]
@@ -253,7 +205,7 @@ const wrongly_named = [
 test "a possession that can't treat what it names is refused, with no plan or picture"
     with scenarios {
   (weekends, message) = each(wrongly_named)
-  with_job(short_job(weekends), () => {
+  with_job(short_job.with_weekends(weekends).source(), () => {
     expect run_command("job.json --svg a.svg")
       == CommandResult { exit_code: 2, stderr: "tamping: job.json: {message}\n" }
     expect read_file("a.svg") is none
@@ -261,21 +213,28 @@ test "a possession that can't treat what it names is refused, with no plan or pi
 }
 
 test "a number in `for` has to be a fault of the seed in use" with scenarios {
-  with_job(short_job(`{"date": "2027-01-09", "hours": 8, "for": [6]}`), () => {
-    expect run_command("job.json").exit_code == 2
-    expect run_command("job.json --seed 1").exit_code == 0
-  })
+  with_job(
+    short_job.with_weekends([`{"date": "2027-01-09", "hours": 8, "for": [6]}`]).source(),
+    () => {
+      expect run_command("job.json").exit_code == 2
+      expect run_command("job.json --seed 1").exit_code == 0
+    },
+  )
 }
 
 test "`for` is in any order, and an empty one is the same as none" {
-  entry = `{"date": "2027-01-30", "hours": 2.03, "for": [1, 5]}`
-  expect report_for(short_job(entry.replace("1, 5", "5, 1"))) == report_for(short_job(entry))
-  expect report_for(short_job(entry.replace("1, 5", "")))
-    == report_for(short_job(entry.replace(`, "for": [1, 5]`, "")))
+  (entry, same) = each(
+    (
+      `{"date": "2027-01-30", "hours": 2.03, "for": [5, 1]}`,
+      `{"date": "2027-01-30", "hours": 2.03, "for": [1, 5]}`,
+    ),
+    (`{"date": "2027-01-30", "hours": 2.03, "for": []}`, `{"date": "2027-01-30", "hours": 2.03}`),
+  )
+  expect report_for(short_job.with_weekends([entry])) == report_for(short_job.with_weekends([same]))
 }
 
 test "the example ends with the weekends to ask for" {
-  expect report_for(example).ends_with("""
+  expect report_for(JobFile.read(ashby_json)).ends_with("""
     those in time are full
 
     Weekends to ask for, ready to add to the job file
@@ -287,7 +246,7 @@ test "the example ends with the weekends to ask for" {
 }
 
 test "with no weekends, a fault that would hold up a more urgent one is asked for a week earlier" {
-  expect report_for(short_job("")) == """
+  expect report_for(short_job) == """
     Line
     6,000 m surveyed on Mon 2027-01-04. 5 faults: 0 planned, 5 can't be met.
 
@@ -309,12 +268,12 @@ test "with no weekends, a fault that would hold up a more urgent one is asked fo
 }
 
 test "with those weekends added, only the fault that none was found for is left" {
-  weekends = `
-    {"date": "2027-01-09", "hours": 1.63, "for": [2]},
-    {"date": "2027-01-23", "hours": 2.2, "for": [3]},
-    {"date": "2027-01-30", "hours": 2.03, "for": [1, 5]}
-    `
-  expect report_for(short_job(weekends)) == """
+  file = short_job.with_weekends([
+    `{"date": "2027-01-09", "hours": 1.63, "for": [2]}`,
+    `{"date": "2027-01-23", "hours": 2.2, "for": [3]}`,
+    `{"date": "2027-01-30", "hours": 2.03, "for": [1, 5]}`,
+  ])
+  expect report_for(file) == """
     Line
     6,000 m surveyed on Mon 2027-01-04. 5 faults: 4 planned, 1 can't be met.
 
@@ -342,7 +301,8 @@ test "with those weekends added, only the fault that none was found for is left"
 }
 
 test "a weekend to ask for doesn't overlap one on offer" {
-  expect report_for(short_job(`{"date": "2027-01-30", "hours": 0.5}`)) == """
+  file = short_job.with_weekends([`{"date": "2027-01-30", "hours": 0.5}`])
+  expect report_for(file) == """
     Line
     6,000 m surveyed on Mon 2027-01-04. 5 faults: 1 planned, 4 can't be met.
 
@@ -366,28 +326,29 @@ test "a weekend to ask for doesn't overlap one on offer" {
 }
 
 test "a named possession's spare time is offered, and its weekend can be asked for again" {
-  expect report_for(short_job(`{"date": "2027-01-09", "opens": "22:00", "hours": 2.6, "for": [3]}`))
-    == """
-      Line
-      6,000 m surveyed on Mon 2027-01-04. 5 faults: 2 planned, 3 can't be met.
+  file =
+    short_job.with_weekends([`{"date": "2027-01-09", "opens": "22:00", "hours": 2.6, "for": [3]}`])
+  expect report_for(file) == """
+    Line
+    6,000 m surveyed on Mon 2027-01-04. 5 faults: 2 planned, 3 can't be met.
 
-      Sat 2027-01-09 22:00 to Sun 2027-01-10 00:36: 2.54 of 2.60 h, 243 m tamped, 2,181 m travelled
-      Fault  From m  To m  Measure    Reaches its limit
-         F1       0    35  top        Wed 2027-02-03 16:29
-         F3    1004  1212  alignment  Tue 2027-02-02 12:00
+    Sat 2027-01-09 22:00 to Sun 2027-01-10 00:36: 2.54 of 2.60 h, 243 m tamped, 2,181 m travelled
+    Fault  From m  To m  Measure    Reaches its limit
+       F1       0    35  top        Wed 2027-02-03 16:29
+       F3    1004  1212  alignment  Tue 2027-02-02 12:00
 
-      Can't be met (the hours are for that fault alone, from 00:00 on the day that's named)
-      Fault  From m  To m  Measure    Reaches its limit     Weekend needed         Hours  Why it isn't met
-         F4    4180  4249  twist      Fri 2027-01-08 05:34  Sat 2027-01-02 (past)   1.12  no possession ends in time
-         F2     412   570  alignment  Thu 2027-01-14 04:45  Sat 2027-01-09          1.63  those in time are full
-         F5    5488  5600  alignment  Sat 2027-01-30 03:24  Sat 2027-01-30          1.68  those in time are full
+    Can't be met (the hours are for that fault alone, from 00:00 on the day that's named)
+    Fault  From m  To m  Measure    Reaches its limit     Weekend needed         Hours  Why it isn't met
+       F4    4180  4249  twist      Fri 2027-01-08 05:34  Sat 2027-01-02 (past)   1.12  no possession ends in time
+       F2     412   570  alignment  Thu 2027-01-14 04:45  Sat 2027-01-09          1.63  those in time are full
+       F5    5488  5600  alignment  Sat 2027-01-30 03:24  Sat 2027-01-30          1.68  those in time are full
 
-      Weekends to ask for, ready to add to the job file
-      \{ "date": "2027-01-09", "hours": 1.63, "for": [2] }
-      \{ "date": "2027-01-30", "hours": 1.68, "for": [5] }
-      None found for: F4
+    Weekends to ask for, ready to add to the job file
+    \{ "date": "2027-01-09", "hours": 1.63, "for": [2] }
+    \{ "date": "2027-01-30", "hours": 1.68, "for": [5] }
+    None found for: F4
 
-      """
+    """
 }
 
 // Returns the numbers that follow the last colon of a line of the weekends to ask for.
@@ -396,16 +357,16 @@ fn numbers_in(line: Str) -> List<Int> {
   list.words().filter_map(word => word.trim_chars(ascii_set("[F,]")).to_int())
 }
 
-fn expect_lines_to_meet_faults(job_text: Str, edit rng: random.Rng) {
-  printed = report_for(job_text)
+fn expect_lines_to_meet_faults(file: JobFile, edit rng: random.Rng) {
+  printed = report_for(file)
   lines = (printed.cut_text("ready to add to the job file\n").1 else "").lines()
-  unmet = planned(job_text).1.unmet
+  unmet = planned(file).1.unmet
   expect lines.flat_map(line => numbers_in(line)).sorted()
     == unmet.map(fault => fault.number).sorted()
 
   entries: List<Text> = lines.filter(line => line.starts_with("\{")).map(line => copy line)
   for won in [entries, entries.filter(_ => rng.below(2) == 0)] {
-    replanned = report_for(with_weekends(job_text, won))
+    replanned = report_for(file.with_weekends(won))
     for entry in won {
       date = entry.split('"').get(3) else panic("its date comes first")
       for number in numbers_in(entry) { expect is_treated_on(replanned, date, number) }
@@ -415,38 +376,12 @@ fn expect_lines_to_meet_faults(job_text: Str, edit rng: random.Rng) {
 
 test "each unmet fault is in one line, and any of the lines meet their faults" (seed: u64) {
   var rng = random.new(seed)
-  job_text = drawn_job(edit rng)
-  expect_lines_to_meet_faults(job_text, edit rng)
+  file = drawn_job(edit rng)
+  expect_lines_to_meet_faults(file, edit rng)
 }
 
-// A job for runs.csv. `weekends` is what goes in that list.
-fn recorded_job(weekends: Str) -> Text {
-  """
-    \{
-      "length_m": 12000, "surveyed": "2027-01-04", "recording": "runs.csv",
-      "assumed_growth_mm_per_day": \{"top": 0.06, "alignment": 0.045, "cant": 0.04, "twist": 0.035},
-      "tamper": \{"working_m_per_hour": 200, "travel_km_per_hour": 20, "depot_m": 2000},
-      "limits_mm": \{"top": 20, "alignment": 16, "cant": 14, "twist": 12},
-      "weekends": [{weekends}]
-    }
-    """
-}
-
-const runs = `
-  fault,date,from_m,to_m,top,alignment,cant,twist
-  70,2026-12-05,5000,5080,15.5,7.9,6.9,5.9
-  12,2026-12-05,9000,9200,9,7,6,9.5
-  3,2026-11-14,tamped,,,,,
-  70,2026-09-06,5010,5090,11,8,6,5
-  12,2026-09-06,9000,9200,8,7,5.5,8
-  3,2026-09-06,700,820,18,9,7,6
-  12,2026-11-05,9000,9200,8.9,7,5.7,8.3
-  405,2026-12-20,1500,1512,12.25,13,5,4
-
-  `
-
-fn with_recording(weekends: Str, csv: Str, scene: fn()) {
-  job_text = recorded_job(weekends)
+fn with_recording(file: JobFile, csv: Str, scene: fn()) {
+  job_text = file.source()
   scenarios.run(main, autostart: false, files: [("job.json", job_text), ("runs.csv", csv)], scene)
 }
 
@@ -463,11 +398,11 @@ test "a recording is found from the job file's folder, wherever that leads" with
     ("../runs.csv", "runs.csv"),
     ("/data/runs.csv", "/data/runs.csv"),
   )
-  job_text = recorded_job("").replace("runs.csv", name)
+  job_text = JobFile { ..recorded_job, recording: name }.source()
   scenarios.run(
     main,
     autostart: false,
-    files: [("north/job.json", job_text), (place, runs)],
+    files: [("north/job.json", job_text), (place, kirkholm_csv)],
     () => {
       result = run_command("north/job.json")
       expect result.stderr == "" and result.stdout.contains("3 faults: 0 planned, 3 can't be met.")
@@ -476,18 +411,18 @@ test "a recording is found from the job file's folder, wherever that leads" with
 }
 
 test "a recording that can't be read is refused" with scenarios {
-  with_job(recorded_job(""), () => expect_refused("", `"./runs.csv": no such file or folder`))
+  with_job(recorded_job.source(), () => expect_refused("", `"./runs.csv": no such file or folder`))
 }
 
 test "a recording can't be used with --seed, or replaced by the picture" with scenarios {
-  with_recording("", runs, () => {
+  with_recording(recorded_job, kirkholm_csv, () => {
     expect_refused("--seed 1", "--seed can't be used with a recording")
     for (file, name) in [("runs.csv", "the recording"), ("job.json", "the job file")] {
       expect run_command("job.json --svg {file}")
         == CommandResult { exit_code: 2, stderr: "tamping: the picture would replace {name}\n" }
     }
 
-    expect read_file("runs.csv") == runs and read_file("job.json") == recorded_job("")
+    expect read_file("runs.csv") == kirkholm_csv and read_file("job.json") == recorded_job.source()
   })
 }
 
@@ -500,16 +435,20 @@ fn expect_refused_as_folder(job_file: Str, svg: Str) {
 
 test "a picture can't be written to the job's folder, and the recording isn't blamed"
     with scenarios {
-  with_recording(one_night, runs, () => expect_refused_as_folder("job.json", "."))
+  with_recording(one_night_job, kirkholm_csv, () => expect_refused_as_folder("job.json", "."))
 }
 
 test "however --svg names a folder, that's all that is said, with or without a recording"
     with scenarios {
-  job_text = each(short_job(""), recorded_job("").replace("runs.csv", "data/runs.csv"))
+  job_text = each(short_job, JobFile { ..recorded_job, recording: "data/runs.csv" }).source()
   scenarios.run(
     main,
     autostart: false,
-    files: [("north/job.json", job_text), ("north/data/runs.csv", runs), ("south/old.svg", "")],
+    files: [
+      ("north/job.json", job_text),
+      ("north/data/runs.csv", kirkholm_csv),
+      ("south/old.svg", ""),
+    ],
     () => {
       for folder in [".", "..", "/", "north", "north/data", "north/data/..", "south"] {
         expect_refused_as_folder("north/job.json", folder)
@@ -535,7 +474,7 @@ test "recorded faults that overlap are both named" with scenarios {
     12,2026-12-05,5100,5200,9,7,6,9.5
 
     `
-  with_recording("", csv, () => expect_refused("", "runs.csv: F70 and F12 overlap"))
+  with_recording(recorded_job, csv, () => expect_refused("", "runs.csv: F70 and F12 overlap"))
 }
 
 test "a wrong row is refused, even if it wouldn't count" with scenarios {
@@ -548,14 +487,15 @@ test "a wrong row is refused, even if it wouldn't count" with scenarios {
     70,2027-01-05,5000,5080,15.5,7.9,6.9,5.9
 
     `
-  with_recording("", csv, () => {
+  with_recording(recorded_job, csv, () => {
     expect_refused("", "runs.csv: line 5: F3 already has a reading on 2026-09-06")
   })
 }
 
 test "`for` can't name a fault that's finished, or isn't in the recording" with scenarios {
   number = each(3, 1)
-  with_recording("\{\"date\": \"2027-01-09\", \"hours\": 6, \"for\": [{number}]}", runs, () => {
+  weekend = "\{\"date\": \"2027-01-09\", \"hours\": 6, \"for\": [{number}]}"
+  with_recording(recorded_job.with_weekends([weekend]), kirkholm_csv, () => {
     expect_refused("", "job.json: F{number} isn't in the recording, or is finished")
   })
 }
@@ -566,10 +506,8 @@ fn printed_for(arguments: Str) -> Text {
   result.stdout
 }
 
-const one_night = `{"date": "2027-01-23", "opens": "22:00", "hours": 1.85}`
-
 test "recorded faults are listed by number, and then planned" with scenarios {
-  with_recording(one_night, runs, () => {
+  with_recording(one_night_job, kirkholm_csv, () => {
     expect printed_for("job.json") == """
       Line
       12,000 m surveyed on Mon 2027-01-04. 3 faults: 2 planned, 1 can't be met.
@@ -598,9 +536,9 @@ test "recorded faults are listed by number, and then planned" with scenarios {
 
 test "a weekend that's won for a recorded fault meets it" with scenarios {
   won = `{"date": "2027-02-13", "hours": 0.76, "for": [70]}`
-  csv =
-    "\u{feff}{runs.lines()[0]}\r\n{runs.lines()[1..].sorted().join("\r\n")}\r\n\r\n{each("", "  ")}"
-  with_recording("{one_night}, {won}", csv, () => {
+  lines = kirkholm_csv.lines()
+  csv = "\u{feff}{lines[0]}\r\n{lines[1..].sorted().join("\r\n")}\r\n\r\n{each("", "  ")}"
+  with_recording(one_night_job.with_weekends([won]), csv, () => {
     expect printed_for("job.json") == """
       Line
       12,000 m surveyed on Mon 2027-01-04. 3 faults: 3 planned, 0 can't be met.
@@ -627,7 +565,7 @@ test "a weekend that's won for a recorded fault meets it" with scenarios {
 test "a weekend that's won for a recorded fault is refused if the assumed growth outruns it"
     with scenarios {
   won = `{"date": "2027-02-27", "hours": 0.76, "for": [70]}`
-  with_recording("{one_night}, {won}", runs, () => {
+  with_recording(one_night_job.with_weekends([won]), kirkholm_csv, () => {
     expect_refused(
       "",
       "job.json: the possession on 2027-02-27 doesn't close before F70 reaches its limit, on Thu 2027-02-18 00:00",
@@ -635,17 +573,21 @@ test "a weekend that's won for a recorded fault is refused if the assumed growth
   })
 }
 
-test "a possession that closes just as a recorded measure equals its limit is too late"
-    with scenarios {
-  csv = `
-    fault,date,from_m,to_m,top,alignment,cant,twist
-    9,2026-11-05,3000,3100,5,5,5,9.3
-    9,2026-12-05,3000,3100,5.3,5.3,5.3,10.1
-    8,2027-01-04,3100,3101,14,11.5,10,8.5
+// At its own rate, F9's twist reaches the limit at 06:00 on 14 February, as this night closes.
+const slow_twist = `
+  fault,date,from_m,to_m,top,alignment,cant,twist
+  9,2026-11-05,3000,3100,5,5,5,9.3
+  9,2026-12-05,3000,3100,5.3,5.3,5.3,10.1
+  8,2027-01-04,3100,3101,14,11.5,10,8.5
 
-    `
-  night = `{"date": "2027-02-13", "opens": "22:00", "hours": 8}`
-  with_recording(night, csv, () => {
+  `
+
+const february_night =
+  recorded_job.with_weekends([`{"date": "2027-02-13", "opens": "22:00", "hours": 8}`])
+
+test "an assumed growth that's steeper than a fault's own brings its deadline forward"
+    with scenarios {
+  with_recording(february_night, slow_twist, () => {
     expect printed_for("job.json") == """
       Line
       12,000 m surveyed on Mon 2027-01-04. 2 faults: 1 planned, 1 can't be met.
@@ -666,9 +608,13 @@ test "a possession that closes just as a recorded measure equals its limit is to
       \{ "date": "2027-01-23", "hours": 0.61, "for": [9] }
 
       """
+  })
+}
 
-    // With less growth assumed, F9's own rate takes its twist to the limit at 06:00.
-    write_file("job.json", recorded_job(night).replace("0.035", "0.025"))
+test "a possession that closes just as a recorded measure equals its limit is too late"
+    with scenarios {
+  less = Geometry { ..assumed_growth, twist: 0.025 }
+  with_recording(JobFile { ..february_night, assumed_growth_mm_per_day: less }, slow_twist, () => {
     expect printed_for("job.json") == """
       Line
       12,000 m surveyed on Mon 2027-01-04. 2 faults: 1 planned, 1 can't be met.
@@ -709,7 +655,7 @@ test "a fault that came back is planned afresh, and one that's over its limit is
     6,2026-07-05,tamped,,,,,
 
     `
-  with_recording(`{"date": "2027-01-09", "hours": 6}`, csv, () => {
+  with_recording(recorded_job.with_weekends([`{"date": "2027-01-09", "hours": 6}`]), csv, () => {
     expect printed_for("job.json") == """
       Line
       12,000 m surveyed on Mon 2027-01-04. 2 faults: 1 planned, 1 can't be met.
@@ -734,7 +680,10 @@ test "a fault that came back is planned afresh, and one that's over its limit is
   })
 }
 
-const winter_and_summer = `{"date": "2027-01-23", "hours": 2}, {"date": "2027-07-24", "hours": 2}`
+const winter_and_summer = recorded_job.with_weekends([
+  `{"date": "2027-01-23", "hours": 2}`,
+  `{"date": "2027-07-24", "hours": 2}`,
+])
 
 test "a twist that has barely grown is forecast at the assumed growth" with scenarios {
   csv = `
@@ -818,7 +767,7 @@ test "the assumed growth may take a measure over its limit before the survey" wi
 }
 
 test "a recording with no rows has its heading, and nothing to plan" with scenarios {
-  with_recording("", "{runs.lines()[0]}\n", () => {
+  with_recording(recorded_job, "{kirkholm_csv.lines()[0]}\n", () => {
     expect printed_for("job.json --svg a.svg") == """
       Line
       12,000 m surveyed on Mon 2027-01-04. 0 faults: 0 planned, 0 can't be met.
@@ -831,7 +780,7 @@ test "a recording with no rows has its heading, and nothing to plan" with scenar
 
 test "pointing at a recorded fault gives its figures, and a finished one isn't drawn"
     with scenarios {
-  with_recording(one_night, runs, () => {
+  with_recording(one_night_job, kirkholm_csv, () => {
     lines = printed_for("job.json --svg a.svg").lines().filter(line => line.contains("last read"))
     svg = read_file("a.svg") else panic("it's saved")
     expect lines.size == 3 and not svg.contains("F3")
@@ -845,9 +794,9 @@ test "pointing at a recorded fault gives its figures, and a finished one isn't d
 }
 
 test "the order of the rows changes neither the report nor the picture" (seed: u64) with scenarios {
-  var rng = random.new(seed), lines = runs.lines()
+  var rng = random.new(seed), lines = kirkholm_csv.lines()
   rng.shuffle(edit lines[1..])
-  with_recording(one_night, runs, () => {
+  with_recording(one_night_job, kirkholm_csv, () => {
     printed = printed_for("job.json --svg a.svg")
     write_file("runs.csv", "{lines.join("\n")}\n")
     expect printed_for("job.json --svg b.svg") == printed
@@ -855,22 +804,18 @@ test "the order of the rows changes neither the report nor the picture" (seed: u
   })
 }
 
-const recorded_example: Str = embed "../examples/kirkholm.json"
-const recorded_example_runs: Str = embed "../examples/kirkholm.csv"
-
 test "the example with a recording runs" with scenarios {
   scenarios.run(
     main,
     autostart: false,
-    files: [("job.json", recorded_example), ("kirkholm.csv", recorded_example_runs)],
+    files: [("job.json", kirkholm_json), ("kirkholm.csv", kirkholm_csv)],
     () => expect printed_for("job.json").contains("3 faults: 2 planned, 1 can't be met."),
   )
 }
 
 test "a recording that's cut inside its last number is refused" with scenarios {
-  cut = recorded_example_runs[..recorded_example_runs.find_bytes(",9.5") else panic("F12 has it")]
-  with_job(recorded_job(one_night), () => {
-    write_file("runs.csv", "{cut},{each("9.", "9")}")
+  cut = kirkholm_csv[..kirkholm_csv.find_bytes(",9.5") else panic("F12 has it")]
+  with_recording(one_night_job, "{cut},{each("9.", "9")}", () => {
     expect_refused(
       "",
       "runs.csv: line 8: the file may be cut short, as this line has no line end. Add one if the file is whole",
@@ -880,11 +825,10 @@ test "a recording that's cut inside its last number is refused" with scenarios {
 
 test "a job file that's replaced at any point of a run is planned whole, or refused"
     with scenarios {
-  recorded = recorded_job(one_night)
-  jobs = [recorded, recorded_job(""), recorded_example, short_job("")]
-  (first, second) = (jobs[each(0..jobs.size)], jobs[each(0..jobs.size)])
-  with_recording("", runs, () => {
-    write_file("kirkholm.csv", "{recorded_example_runs.lines()[..2].join("\n")}\n")
+  files = [one_night_job, recorded_job, JobFile.read(kirkholm_json), short_job]
+  (first, second) = (files[each(0..files.size)].source(), files[each(0..files.size)].source())
+  with_recording(recorded_job, kirkholm_csv, () => {
+    write_file("kirkholm.csv", "{kirkholm_csv.lines()[..2].join("\n")}\n")
     var whole = List<Text>()
     for job_text in [second, first] {
       write_file("job.json", job_text)
@@ -918,12 +862,8 @@ test "a job file that's replaced at any point of a run is planned whole, or refu
   })
 }
 
-fn with_step(job_text: Str, hours: Str) -> Text {
-  job_text.replace(`"weekends"`, "\"booking_step_hours\": {hours}, \"weekends\"")
-}
-
 test "a wrong booking step is refused with 2, and named" with scenarios {
-  with_job(with_step(short_job(""), each("0", "24.01", "0.125")), () => {
+  with_job(short_job.with_step(each("0", "24.01", "0.125")).source(), () => {
     expect_refused(
       "",
       "job.json: booking_step_hours must be a number from 0.01 to 24, to two places at most",
@@ -933,9 +873,9 @@ test "a wrong booking step is refused with 2, and named" with scenarios {
 
 test "a booking step changes just the hours of a recorded fault's weekend" with scenarios {
   (step, hours) = each(("0.01", "0.76"), ("0.7", "1.40"), ("1", "1.00"), ("24", "24.00"))
-  with_recording(one_night, runs, () => {
+  with_recording(one_night_job, kirkholm_csv, () => {
     exact = printed_for("job.json --svg a.svg")
-    write_file("job.json", with_step(recorded_job(one_night), step))
+    write_file("job.json", one_night_job.with_step(step).source())
     expect printed_for("job.json --svg b.svg")
       == exact.replace(`"hours": 0.76`, "\"hours\": {hours}")
     expect read_file("b.svg") == read_file("a.svg")
@@ -951,9 +891,8 @@ test "each trip is asked for in whole steps, and the table keeps the exact hours
     9,2027-01-04,300,340,17.36,1,1,1
 
     `
-  job_text = recorded_job("").replace("12000", "30000").replace(`"depot_m": 2000`, `"depot_m": 0`)
-  with_recording("", csv, () => {
-    write_file("job.json", with_step(job_text, "1"))
+  tamper = TamperEntry { ..recorded_job.tamper, depot_m: 0 }
+  with_recording(JobFile { ..recorded_job.with_step("1"), length_m: 30_000, tamper }, csv, () => {
     expect printed_for("job.json") == """
       Line
       30,000 m surveyed on Mon 2027-01-04. 4 faults: 0 planned, 4 can't be met.
@@ -981,7 +920,7 @@ test "each trip is asked for in whole steps, and the table keeps the exact hours
 }
 
 test "generated faults are asked for in quarters of an hour" {
-  expect report_for(with_step(short_job("").replace("190", "399"), "0.25")) == """
+  expect report_for(JobFile { ..short_job.with_step("0.25"), seed: 399 }) == """
     Line
     6,000 m surveyed on Mon 2027-01-04. 4 faults: 0 planned, 4 can't be met.
 
@@ -1007,7 +946,7 @@ test "with any step, the lines are whole steps and meet their faults, and nothin
 ) {
   var rng = random.new(seed)
   exact = drawn_job(edit rng)
-  stepped = with_step(exact, "{step}")
+  stepped = exact.with_step("{step}")
   expect_lines_to_meet_faults(stepped, edit rng)
 
   printed = report_for(stepped)
