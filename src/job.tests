@@ -1,3 +1,5 @@
+import ./command/jobs { ashby_json }
+
 const sample = `
   {
     "length_m": 5000,
@@ -64,6 +66,14 @@ test "a bad or misspelled field is named" {
   expect refusal("32.2", "0").contains("travel_km_per_hour")
   expect refusal("2027-01-04", each("2027-02-30", "1899-12-31")).contains("surveyed")
   expect refusal("depot_m", "depot").contains("depot")
+}
+
+// Changes one byte of an example, or truncates it there.
+test "a damaged job is read or refused, without a panic" (position: u16, new_byte: u8?) {
+  var source = copy ashby_json.bytes
+  index = Int(position) % source.size
+  if new_byte is some(byte) { source[index] = byte } else { source.truncate(index) }
+  _ = parse(source) catch e { expect not e.message.is_empty() }
 }
 
 const with_recording = `

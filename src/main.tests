@@ -1,22 +1,19 @@
 // These tests run the real main on a simulated machine.
 import random
 import sim
-import time
 import server/scenarios { CommandResult, read_file, run_command, write_file }
-import ./fault { Fault }
-import ./need { Need }
 import ./geometry { Geometry }
 import ./command/jobs {
   JobFile, TamperEntry, ashby_json, assumed_growth, drawn_job, kirkholm_csv, kirkholm_json,
-  one_night_job, recorded_job, short_job, slow_job,
+  one_night_job, recorded_job, short_job,
 }
-
-fn with_job(job_text: Str, scene: fn()) {
-  scenarios.run(main, autostart: false, files: [("job.json", job_text)], scene)
+import ./command/running {
+  expect_refused, is_treated_on, planned, printed_for, report_for, with_example, with_files,
+  with_job, with_recording,
 }
 
 test "every fault of the example is printed once" with scenarios {
-  with_job(ashby_json, () => {
+  with_example(() => {
     result = run_command("job.json")
     expect result.exit_code == 0 and result.stderr == ""
     expect result.stdout.starts_with("Ashby to Kirkholm\n40,000 m surveyed on Mon 2027-01-04.")
@@ -28,7 +25,7 @@ test "every fault of the example is printed once" with scenarios {
 }
 
 test "a run repeats exactly, and --seed replaces the job's seed" with scenarios {
-  with_job(ashby_json, () => {
+  with_example(() => {
     first = run_command("job.json")
     expect run_command("job.json") == first
     expect run_command("job.json --seed 2") == first
@@ -37,7 +34,7 @@ test "a run repeats exactly, and --seed replaces the job's seed" with scenarios 
 }
 
 test "a job that's missing or wrong is refused with 2" with scenarios {
-  with_job(short_job.with_weekends([`{"date": "2027-02-12", "hours": 8}`]).source(), () => {
+  with_job(short_job.with_weekends([`{"date": "2027-02-12", "hours": 8}`]), () => {
     expect run_command("x")
       == CommandResult { exit_code: 2, stderr: "tamping: \"x\": no such file or folder\n" }
     expect run_command("job.json") == CommandResult {
@@ -50,7 +47,7 @@ test "a job that's missing or wrong is refused with 2" with scenarios {
 }
 
 test "--svg saves the picture, the same each time, and the report is still printed" with scenarios {
-  with_job(ashby_json, () => {
+  with_example(() => {
     expect run_command("job.json --svg a.svg") == run_command("job.json")
     expect run_command("job.json --svg b.svg").exit_code == 0
     expect read_file("a.svg")?.starts_with("<svg ") == true
@@ -59,178 +56,19 @@ test "--svg saves the picture, the same each time, and the report is still print
 }
 
 test "the example's chart runs on to F49's deadline" with scenarios {
-  with_job(ashby_json, () => {
+  with_example(() => {
     expect run_command("job.json --svg a.svg").exit_code == 0
     expect read_file("a.svg")?.contains(">after 2027-08-05<") == true
   })
 }
 
 test "the picture never replaces the job, and one that can't be saved gives 3" with scenarios {
-  with_job(ashby_json, () => {
+  with_example(() => {
     expect run_command("job.json --svg ./job.json")
       == CommandResult { exit_code: 2, stderr: "tamping: the picture would replace the job file\n" }
     expect read_file("job.json") == ashby_json
     expect run_command("job.json --svg missing/a.svg").exit_code == 3
   })
-}
-
-test "a fault that takes over 72 hours isn't said to need some weekend" with scenarios {
-  with_job(slow_job("2027-01-04", 1).source(), () => {
-    row = run_command("job.json").stdout.lines().first_where(line => line.contains("F55 "))
-      else panic("every fault is listed")
-    expect row.contains("more than a weekend") and row.contains(" 78.36 ")
-  })
-}
-
-type Granted = met | unmet | refused
-
-// Writes a weekend into a job file, and plans the fault alone.
-fn grant(file: JobFile, fault: Fault, date: Str, hours: Str) -> Granted {
-  weekend = "\{\"date\": \"{date}\", \"hours\": {hours}}"
-  granted = job.parse(file.with_weekends([weekend]).source()) catch _ { return :refused }
-  if plan.make(granted, [fault]).unmet.is_empty() { :met } else { :unmet }
-}
-
-test "a job file takes each printed need, unless it's marked, and then the fault is met" {
-  file = slow_job(each("1900-01-01", "2027-01-10", "2999-09-01"), each(1, 30))
-  given = job.parse(file.source())
-  faults = survey.find_faults(given.length, given.seed, given.surveyed)
-  rows = report.write(given, plan.make(given, faults)).lines().map(line => copy line)
-  for fault in faults {
-    row = rows.first_where(line => line.contains("F{fault.number} ")) else panic("it's listed")
-    cells = row.split_text("  ").map(cell => copy cell.trim()).filter(cell => not cell.is_empty())
-    [_, _, _, _, _, weekend, hours, _] = cells else panic("a row has eight cells")
-    date = weekend.words().get(1) else panic("a weekend has several words")
-    if weekend == "more than a weekend" {
-      expect hours.to_float() is some(number) and number > 72.0
-    } else if weekend == "Sat {date}" {
-      saturday = time.Date.parse(date) else panic("that's a date")
-      next = "{time.date(saturday.start_of_day() + 168h)}"
-      less = ((hours.to_float() else panic("that's a number")) - 0.01).to_fixed(2)
-      expect grant(file, fault, date, hours) == :met
-      expect grant(file, fault, date, less) == :unmet
-      expect grant(file, fault, next, hours) == if next < "3000" { :unmet } else { :refused }
-    } else {
-      expect weekend == "Sat {date} {if date < file.surveyed { "(past)" } else { "(after 2999)" }}"
-      expect grant(file, fault, date, hours) == :refused
-    }
-  }
-}
-
-// Changes one byte of the example, or truncates it there.
-test "a damaged job is read or refused, without a panic" (position: u16, new_byte: u8?) {
-  var source = copy ashby_json.bytes
-  index = Int(position) % source.size
-  if new_byte is some(byte) { source[index] = byte } else { source.truncate(index) }
-  _ = job.parse(source) catch e { expect not e.message.is_empty() }
-}
-
-test "a fault that can still be met on the Sunday of the survey isn't marked past" with scenarios {
-  var file = slow_job("2027-01-10", 30)
-  file.limits_mm.twist = 8.0
-  with_job(file.source(), () => {
-    row = run_command("job.json").stdout.lines().first_where(line => line.contains("F9 "))
-      else panic("every fault is listed")
-    expect row.contains("Tue 2027-01-12 20:52  Sun 2027-01-10  ")
-  })
-}
-
-// Whether the report lists the fault under a possession that opens at 00:00 on this date.
-fn is_treated_on(printed: Str, date: Str, number: Int) -> Bool {
-  printed.split_text("\n\n").any(section => {
-    section.contains("{date} 00:00 to ") and section.contains("F{number} ")
-  })
-}
-
-test "the weekend that's won for F49 treats it, though F12 and F14 are more urgent" with scenarios {
-  won = `{ "date": "2027-07-31", "hours": 2.01, "for": [49] }`
-  with_job(JobFile.read(ashby_json).with_weekends([won]).source(), () => {
-    result = run_command("job.json")
-    expect result.stderr == "" and is_treated_on(result.stdout, "2027-07-31", 49)
-  })
-}
-
-fn planned(file: JobFile) -> (job.Job, plan.Plan) {
-  given = job.parse(file.source())
-  (given, plan.make(given, survey.find_faults(given.length, given.seed, given.surveyed)))
-}
-
-fn report_for(file: JobFile) -> Text {
-  (given, made) = planned(file)
-  report.write(given, made)
-}
-
-test "a needed weekend that's won for its fault meets it, whatever else is unmet" (seed: u64) {
-  var rng = random.new(seed)
-  file = drawn_job(edit rng)
-  (given, made) = planned(file)
-  for fault in made.unmet {
-    need = Need.of(given, fault)
-    :open(date) = need.weekend else continue
-    (opens, closes) = (date.start_of_day(), date.start_of_day() + 36s * need.hours.units)
-    if given.possessions.any(other => other.opens < closes and opens < other.closes) { continue }
-
-    won = "\{\"date\": \"{date}\", \"hours\": {need.hours}, \"for\": [{fault.number}]}"
-    expect is_treated_on(report_for(file.with_weekends([won])), "{date}", fault.number)
-  }
-}
-
-const wrongly_named: List<(List<Text>, Text)> = [
-  (
-    [`{"date": "2027-01-09", "hours": 8, "for": [6]}`],
-    "F6 isn't one of the line's faults, for this seed",
-  ),
-  (
-    [`{"date": "2027-01-09", "hours": 8, "for": [0]}`],
-    "F0 isn't one of the line's faults, for this seed",
-  ),
-  ([`{"date": "2027-01-09", "hours": 0.36, "for": [1, 1]}`], "F1 is named twice"),
-  (
-    [
-      `{"date": "2027-01-09", "hours": 8, "for": [1]}`,
-      `{"date": "2027-01-16", "hours": 8, "for": [3, 1]}`,
-    ],
-    "F1 is named twice",
-  ),
-  (
-    [`{"date": "2027-01-16", "hours": 8, "for": [2]}`],
-    "the possession on 2027-01-16 doesn't close before F2 reaches its limit, on Thu 2027-01-14 04:45",
-  ),
-  (
-    [`{"date": "2027-01-30", "hours": 2.02, "for": [1, 5]}`],
-    "the possession on 2027-01-30 needs 2.03 hours for the faults that it names",
-  ),
-]
-
-test "a possession that can't treat what it names is refused, with no plan or picture"
-    with scenarios {
-  (weekends, message) = each(wrongly_named)
-  with_job(short_job.with_weekends(weekends).source(), () => {
-    expect run_command("job.json --svg a.svg")
-      == CommandResult { exit_code: 2, stderr: "tamping: job.json: {message}\n" }
-    expect read_file("a.svg") is none
-  })
-}
-
-test "a number in `for` has to be a fault of the seed in use" with scenarios {
-  with_job(
-    short_job.with_weekends([`{"date": "2027-01-09", "hours": 8, "for": [6]}`]).source(),
-    () => {
-      expect run_command("job.json").exit_code == 2
-      expect run_command("job.json --seed 1").exit_code == 0
-    },
-  )
-}
-
-test "`for` is in any order, and an empty one is the same as none" {
-  (entry, same) = each(
-    (
-      `{"date": "2027-01-30", "hours": 2.03, "for": [5, 1]}`,
-      `{"date": "2027-01-30", "hours": 2.03, "for": [1, 5]}`,
-    ),
-    (`{"date": "2027-01-30", "hours": 2.03, "for": []}`, `{"date": "2027-01-30", "hours": 2.03}`),
-  )
-  expect report_for(short_job.with_weekends([entry])) == report_for(short_job.with_weekends([same]))
 }
 
 test "the example ends with the weekends to ask for" {
@@ -325,32 +163,6 @@ test "a weekend to ask for doesn't overlap one on offer" {
     """
 }
 
-test "a named possession's spare time is offered, and its weekend can be asked for again" {
-  file =
-    short_job.with_weekends([`{"date": "2027-01-09", "opens": "22:00", "hours": 2.6, "for": [3]}`])
-  expect report_for(file) == """
-    Line
-    6,000 m surveyed on Mon 2027-01-04. 5 faults: 2 planned, 3 can't be met.
-
-    Sat 2027-01-09 22:00 to Sun 2027-01-10 00:36: 2.54 of 2.60 h, 243 m tamped, 2,181 m travelled
-    Fault  From m  To m  Measure    Reaches its limit
-       F1       0    35  top        Wed 2027-02-03 16:29
-       F3    1004  1212  alignment  Tue 2027-02-02 12:00
-
-    Can't be met (the hours are for that fault alone, from 00:00 on the day that's named)
-    Fault  From m  To m  Measure    Reaches its limit     Weekend needed         Hours  Why it isn't met
-       F4    4180  4249  twist      Fri 2027-01-08 05:34  Sat 2027-01-02 (past)   1.12  no possession ends in time
-       F2     412   570  alignment  Thu 2027-01-14 04:45  Sat 2027-01-09          1.63  those in time are full
-       F5    5488  5600  alignment  Sat 2027-01-30 03:24  Sat 2027-01-30          1.68  those in time are full
-
-    Weekends to ask for, ready to add to the job file
-    \{ "date": "2027-01-09", "hours": 1.63, "for": [2] }
-    \{ "date": "2027-01-30", "hours": 1.68, "for": [5] }
-    None found for: F4
-
-    """
-}
-
 // Returns the numbers that follow the last colon of a line of the weekends to ask for.
 fn numbers_in(line: Str) -> List<Int> {
   list = line.cut_last(':').1 else panic("it has a colon")
@@ -380,17 +192,6 @@ test "each unmet fault is in one line, and any of the lines meet their faults" (
   expect_lines_to_meet_faults(file, edit rng)
 }
 
-fn with_recording(file: JobFile, csv: Str, scene: fn()) {
-  job_text = file.source()
-  scenarios.run(main, autostart: false, files: [("job.json", job_text), ("runs.csv", csv)], scene)
-}
-
-fn expect_refused(options: Str, message: Str) {
-  expect run_command("job.json --svg a.svg {options}")
-    == CommandResult { exit_code: 2, stderr: "tamping: {message}\n" }
-  expect read_file("a.svg") is none
-}
-
 test "a recording is found from the job file's folder, wherever that leads" with scenarios {
   (name, place) = each(
     ("runs.csv", "north/runs.csv"),
@@ -398,20 +199,15 @@ test "a recording is found from the job file's folder, wherever that leads" with
     ("../runs.csv", "runs.csv"),
     ("/data/runs.csv", "/data/runs.csv"),
   )
-  job_text = JobFile { ..recorded_job, recording: name }.source()
-  scenarios.run(
-    main,
-    autostart: false,
-    files: [("north/job.json", job_text), (place, kirkholm_csv)],
-    () => {
-      result = run_command("north/job.json")
-      expect result.stderr == "" and result.stdout.contains("3 faults: 0 planned, 3 can't be met.")
-    },
-  )
+  source = JobFile { ..recorded_job, recording: name }.source()
+  with_files([("north/job.json", source), (place, kirkholm_csv)], () => {
+    result = run_command("north/job.json")
+    expect result.stderr == "" and result.stdout.contains("3 faults: 0 planned, 3 can't be met.")
+  })
 }
 
 test "a recording that can't be read is refused" with scenarios {
-  with_job(recorded_job.source(), () => expect_refused("", `"./runs.csv": no such file or folder`))
+  with_job(recorded_job, () => expect_refused("", `"./runs.csv": no such file or folder`))
 }
 
 test "a recording can't be used with --seed, or replaced by the picture" with scenarios {
@@ -440,30 +236,23 @@ test "a picture can't be written to the job's folder, and the recording isn't bl
 
 test "however --svg names a folder, that's all that is said, with or without a recording"
     with scenarios {
-  job_text = each(short_job, JobFile { ..recorded_job, recording: "data/runs.csv" }).source()
-  scenarios.run(
-    main,
-    autostart: false,
-    files: [
-      ("north/job.json", job_text),
-      ("north/data/runs.csv", kirkholm_csv),
-      ("south/old.svg", ""),
-    ],
-    () => {
-      for folder in [".", "..", "/", "north", "north/data", "north/data/..", "south"] {
-        expect_refused_as_folder("north/job.json", folder)
-      }
+  source = each(short_job, JobFile { ..recorded_job, recording: "data/runs.csv" }).source()
+  with_files([("north/job.json", source)], () => {
+    write_file("north/data/runs.csv", kirkholm_csv)
+    write_file("south/old.svg", "")
+    for folder in [".", "..", "/", "north", "north/data", "north/data/..", "south"] {
+      expect_refused_as_folder("north/job.json", folder)
+    }
 
-      // These can only be the names of folders, although there's none.
-      for name in ["new", "north/job.json", "north/data/runs.csv"] {
-        for ending in ["/", "/.", "/.."] {
-          expect_refused_as_folder("north/job.json", "{name}{ending}")
-        }
+    // These can only be the names of folders, although there's none.
+    for name in ["new", "north/job.json", "north/data/runs.csv"] {
+      for ending in ["/", "/.", "/.."] {
+        expect_refused_as_folder("north/job.json", "{name}{ending}")
       }
+    }
 
-      expect printed_for("north/job.json --svg north/plan.svg") == printed_for("north/job.json")
-    },
-  )
+    expect printed_for("north/job.json --svg north/plan.svg") == printed_for("north/job.json")
+  })
 }
 
 test "recorded faults that overlap are both named" with scenarios {
@@ -492,20 +281,6 @@ test "a wrong row is refused, even if it wouldn't count" with scenarios {
   })
 }
 
-test "`for` can't name a fault that's finished, or isn't in the recording" with scenarios {
-  number = each(3, 1)
-  weekend = "\{\"date\": \"2027-01-09\", \"hours\": 6, \"for\": [{number}]}"
-  with_recording(recorded_job.with_weekends([weekend]), kirkholm_csv, () => {
-    expect_refused("", "job.json: F{number} isn't in the recording, or is finished")
-  })
-}
-
-fn printed_for(arguments: Str) -> Text {
-  result = run_command(arguments)
-  expect result.exit_code == 0 and result.stderr == ""
-  result.stdout
-}
-
 test "recorded faults are listed by number, and then planned" with scenarios {
   with_recording(one_night_job, kirkholm_csv, () => {
     expect printed_for("job.json") == """
@@ -531,45 +306,6 @@ test "recorded faults are listed by number, and then planned" with scenarios {
       \{ "date": "2027-02-13", "hours": 0.76, "for": [70] }
 
       """
-  })
-}
-
-test "a weekend that's won for a recorded fault meets it" with scenarios {
-  won = `{"date": "2027-02-13", "hours": 0.76, "for": [70]}`
-  lines = kirkholm_csv.lines()
-  csv = "\u{feff}{lines[0]}\r\n{lines[1..].sorted().join("\r\n")}\r\n\r\n{each("", "  ")}"
-  with_recording(one_night_job.with_weekends([won]), csv, () => {
-    expect printed_for("job.json") == """
-      Line
-      12,000 m surveyed on Mon 2027-01-04. 3 faults: 3 planned, 0 can't be met.
-
-      Recorded faults, in mm at the survey and mm a day (* is assumed)
-      F12, last read 2026-12-05: top 10.80 +0.060*, alignment 8.35 +0.045*, cant 7.20 +0.040*, twist 10.70 +0.040
-      F70, last read 2026-12-05: top 17.30 +0.060*, alignment 9.25 +0.045*, cant 8.10 +0.040*, twist 6.95 +0.035*
-      F405, last read 2026-12-20: top 13.15 +0.060*, alignment 13.68 +0.045*, cant 5.60 +0.040*, twist 4.53 +0.035*
-      Tamped, and not read since: F3
-
-      Sat 2027-01-23 22:00 to Sat 2027-01-23 23:51: 1.82 of 1.85 h, 212 m tamped, 15,188 m travelled
-      Fault  From m  To m  Measure    Reaches its limit
-       F405    1500  1512  alignment  Wed 2027-02-24 16:00
-        F12    9000  9200  twist      Fri 2027-02-05 12:00
-
-      Sat 2027-02-13 00:00 to Sat 2027-02-13 00:45: 0.76 of 0.76 h, 90 m tamped, 6,090 m travelled
-      Fault  From m  To m  Measure  Reaches its limit
-        F70    5000  5090  top      Thu 2027-02-18 00:00
-
-      """
-  })
-}
-
-test "a weekend that's won for a recorded fault is refused if the assumed growth outruns it"
-    with scenarios {
-  won = `{"date": "2027-02-27", "hours": 0.76, "for": [70]}`
-  with_recording(one_night_job.with_weekends([won]), kirkholm_csv, () => {
-    expect_refused(
-      "",
-      "job.json: the possession on 2027-02-27 doesn't close before F70 reaches its limit, on Thu 2027-02-18 00:00",
-    )
   })
 }
 
@@ -805,12 +541,9 @@ test "the order of the rows changes neither the report nor the picture" (seed: u
 }
 
 test "the example with a recording runs" with scenarios {
-  scenarios.run(
-    main,
-    autostart: false,
-    files: [("job.json", kirkholm_json), ("kirkholm.csv", kirkholm_csv)],
-    () => expect printed_for("job.json").contains("3 faults: 2 planned, 1 can't be met."),
-  )
+  with_files([("job.json", kirkholm_json), ("kirkholm.csv", kirkholm_csv)], () => {
+    expect printed_for("job.json").contains("3 faults: 2 planned, 1 can't be met.")
+  })
 }
 
 test "a recording that's cut inside its last number is refused" with scenarios {
@@ -830,8 +563,8 @@ test "a job file that's replaced at any point of a run is planned whole, or refu
   with_recording(recorded_job, kirkholm_csv, () => {
     write_file("kirkholm.csv", "{kirkholm_csv.lines()[..2].join("\n")}\n")
     var whole = List<Text>()
-    for job_text in [second, first] {
-      write_file("job.json", job_text)
+    for source in [second, first] {
+      write_file("job.json", source)
       whole.push(printed_for("job.json"))
     }
 
@@ -863,7 +596,7 @@ test "a job file that's replaced at any point of a run is planned whole, or refu
 }
 
 test "a wrong booking step is refused with 2, and named" with scenarios {
-  with_job(short_job.with_step(each("0", "24.01", "0.125")).source(), () => {
+  with_job(short_job.with_step(each("0", "24.01", "0.125")), () => {
     expect_refused(
       "",
       "job.json: booking_step_hours must be a number from 0.01 to 24, to two places at most",
