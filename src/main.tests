@@ -38,6 +38,31 @@ test "a run repeats exactly, and --seed replaces the job's seed" with scenarios 
   })
 }
 
+test "--seed plans the faults of that seed" with scenarios {
+  file = JobFile { ..short_job, seed: 399 }.with_weekends([`{"date": "2027-01-09", "hours": 8}`])
+  with_job(file, () => {
+    expect printed_for("job.json --seed 190") == """
+      Line
+      6,000 m surveyed on Mon 2027-01-04. 5 faults: 4 planned, 1 can't be met.
+
+      Sat 2027-01-09 00:00 to Sat 2027-01-09 08:00: 5.67 of 8.00 h, 513 m tamped, 10,687 m travelled
+      Fault  From m  To m  Measure    Reaches its limit
+         F1       0    35  top        Wed 2027-02-03 16:29
+         F2     412   570  alignment  Thu 2027-01-14 04:45
+         F3    1004  1212  alignment  Tue 2027-02-02 12:00
+         F5    5488  5600  alignment  Sat 2027-01-30 03:24
+
+      Can't be met (the hours are for that fault alone, from 00:00 on the day that's named)
+      Fault  From m  To m  Measure  Reaches its limit     Weekend needed         Hours  Why it isn't met
+         F4    4180  4249  twist    Fri 2027-01-08 05:34  Sat 2027-01-02 (past)   1.12  no possession ends in time
+
+      Weekends to ask for, ready to add to the job file
+      None found for: F4
+
+      """
+  })
+}
+
 test "a recording can't be used with --seed, or replaced by the picture" with scenarios {
   with_recording(recorded_job, kirkholm_csv, () => {
     expect_refused("--seed 1", "--seed can't be used with a recording")
@@ -215,5 +240,42 @@ test "however --svg names a folder, that's all that is said, with or without a r
     }
 
     expect printed_for("north/job.json --svg north/plan.svg") == printed_for("north/job.json")
+  })
+}
+
+// The order of the checks.
+
+fn expect_reported(arguments: Str, message: Str) {
+  expect run_command(arguments) == CommandResult { exit_code: 2, stderr: "tamping: {message}\n" }
+}
+
+const wrongly_named = `{"date": "2027-01-09", "hours": 8, "for": [9]}`
+
+test "a run with a recording reports the first of several things that are wrong" with scenarios {
+  with_recording(recorded_job.with_weekends([wrongly_named]), "fault\n", () => {
+    expect_refused_as_folder("missing.json", ".")
+    expect_reported("job.json --svg job.json --seed 1", "--seed can't be used with a recording")
+    expect_reported("job.json --svg job.json", "the picture would replace the job file")
+    expect_reported("job.json --svg runs.csv", "the picture would replace the recording")
+    expect_reported(
+      "job.json --svg missing/a.svg",
+      "runs.csv: line 1: the header must be fault,date,from_m,to_m,top,alignment,cant,twist",
+    )
+
+    write_file("runs.csv", kirkholm_csv)
+    expect_reported(
+      "job.json --svg missing/a.svg",
+      "job.json: F9 isn't in the recording, or is finished",
+    )
+  })
+}
+
+test "with no recording, a wrong `for` is reported before a picture that would replace the job"
+    with scenarios {
+  with_job(short_job.with_weekends([wrongly_named]), () => {
+    expect_reported(
+      "job.json --svg job.json",
+      "job.json: F9 isn't one of the line's faults, for this seed",
+    )
   })
 }

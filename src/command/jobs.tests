@@ -59,6 +59,12 @@ pub const recorded_job = JobFile {
   tamper: TamperEntry { working_m_per_hour: 200, travel_km_per_hour: 20, depot_m: 2_000 },
 }
 
+// A top that's read once reaches its limit in ten days for each millimetre that it's under.
+pub const quick_top_job = JobFile {
+  ..recorded_job,
+  assumed_growth_mm_per_day: Geometry { ..assumed_growth, top: 0.1 },
+}
+
 // With the rows of kirkholm.csv, this meets two of the three faults.
 pub const one_night_job =
   recorded_job.with_weekends([`{"date": "2027-01-23", "opens": "22:00", "hours": 1.85}`])

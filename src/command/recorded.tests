@@ -2,7 +2,8 @@
 import random
 import server/scenarios { read_file, write_file }
 import /src/geometry { Geometry }
-import ./jobs { JobFile, assumed_growth, kirkholm_csv, one_night_job, recorded_job }
+import /src/plan
+import ./jobs { JobFile, assumed_growth, kirkholm_csv, one_night_job, quick_top_job, recorded_job }
 import ./running { printed_for, with_recording }
 
 test "recorded faults are listed by number, and then planned" with scenarios {
@@ -30,6 +31,39 @@ test "recorded faults are listed by number, and then planned" with scenarios {
       \{ "date": "2027-02-13", "hours": 0.76, "for": [70] }
 
       """
+  })
+}
+
+test "possessions are listed in order of time, whatever their order in the job" with scenarios {
+  csv = `
+    fault,date,from_m,to_m,top,alignment,cant,twist
+    1,2027-01-04,2000,2200,17,1,1,1
+    2,2027-01-04,3000,3400,16,1,1,1
+
+    `
+  file = JobFile { ..quick_top_job, name: "Quarry branch" }.with_weekends([
+    `{"date": "2027-01-17", "opens": "01:30", "hours": 2.5}`,
+    `{"date": "2027-01-09", "opens": "22:00", "hours": 1.25}`,
+  ])
+  with_recording(file, csv, () => {
+    expect printed_for("job.json --svg plan.svg") == """
+      Quarry branch
+      12,000 m surveyed on Mon 2027-01-04. 2 faults: 2 planned, 0 can't be met.
+
+      Recorded faults, in mm at the survey and mm a day (* is assumed)
+      F1, last read 2027-01-04: top 17.00 +0.100*, alignment 1.00 +0.045*, cant 1.00 +0.040*, twist 1.00 +0.035*
+      F2, last read 2027-01-04: top 16.00 +0.100*, alignment 1.00 +0.045*, cant 1.00 +0.040*, twist 1.00 +0.035*
+
+      Sat 2027-01-09 22:00 to Sat 2027-01-09 23:15: 1.01 of 1.25 h, 200 m tamped, 200 m travelled
+      Fault  From m  To m  Measure  Reaches its limit
+         F1    2000  2200  top      Wed 2027-02-03 00:00
+
+      Sun 2027-01-17 01:30 to Sun 2027-01-17 04:00: 2.12 of 2.50 h, 400 m tamped, 2,400 m travelled
+      Fault  From m  To m  Measure  Reaches its limit
+         F2    3000  3400  top      Sat 2027-02-13 00:00
+
+      """
+    expect read_file("plan.svg")?.contains("<title>Quarry branch</title>") == true
   })
 }
 
