@@ -1,6 +1,6 @@
 // Packs faults into possessions: the named ones where they belong, and then the most urgent first.
 // This file says what a sound plan is, and those in src/plan find one.
-part plan/booking, plan/search, proofs/moves, proofs/shifts
+part plan/booking, plan/budget, plan/search, proofs/moves, proofs/shifts
 
 import ./fault { Fault, are_apart, are_by_urgency, chosen_are_apart, most_urgent_first }
 import ./job { BookingStep, Job }
@@ -57,7 +57,7 @@ pub spec fn Plan.is_for(self, job: Job, faults: [Fault]) -> Bool {
 }
 
 // Fails if a possession can't treat the faults that it names.
-pub fn make(job: Job, faults: [Fault], tries: Int = search_budget) -> Plan uses nothing {
+pub fn make(job: Job, faults: [Fault], take budget: Budget = full_budget) -> Plan uses nothing {
   claim if job.possessions.all(possession => possession.named.is_empty()) { succeeds }
   claim if succeeds { are_for(result.shifts, job) }
 
@@ -96,7 +96,7 @@ pub fn make(job: Job, faults: [Fault], tries: Int = search_budget) -> Plan uses 
 
   Reserved { shifts: reserved, others } = Reserved.of(job, faults)
   by_urgency = most_urgent_first(others, job.limits)
-  var plan = Plan { shifts: copy reserved, unmet: [] }, done = 0, budget = tries
+  var plan = Plan { shifts: copy reserved, unmet: [] }, done = 0
   while done < by_urgency.size {
     // The plan is always sound for the faults that have had their turn. Only a rebooking sets
     // `done` back, and the budget limits those.

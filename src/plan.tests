@@ -256,7 +256,7 @@ test "wherever the budget runs out, a plan that leaves such a fault says so" (se
   var rng = random.new(seed)
   (job, faults) = scattered_line(edit rng)
   for most in [1, 100, 1_000, 10_000] {
-    plan = make(job, faults, tries: rng.below(most))
+    plan = make(job, faults, Budget { tries: rng.below(most) })
     expect plan.stopped_early or one_move_away(job, plan) == []
     expect not (plan.stopped_early and plan.unmet.is_empty())
     expect passed_over(job, plan) == []
@@ -266,7 +266,7 @@ test "wherever the budget runs out, a plan that leaves such a fault says so" (se
 test "wherever the repackings stop, the moves go on to the end" (seed: u64) {
   var rng = random.new(seed)
   (job, faults) = scattered_line(edit rng)
-  plan = make(job, faults, tries: kept_for_moves + rng.below(10_000))
+  plan = make(job, faults, Budget { tries: kept_for_moves + rng.below(10_000) })
   expect one_move_away(job, plan) == [] and not plan.stopped_early
 }
 

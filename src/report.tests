@@ -1,4 +1,4 @@
-import ./plan
+import ./plan { Budget }
 import ./samples { fault_at, job_with, weekend }
 
 test "the report lists each possession's faults along the line, and then the unmet ones" {
@@ -35,11 +35,12 @@ test "the report lists each possession's faults along the line, and then the unm
 test "a search that stopped early is owned up to, straight under the unmet faults" {
   job = job_with([weekend(0, 1h)])
   faults = [fault_at(0, 400, 60.0), fault_at(500, 400, 20.0)]
-  expect write(job, plan.make(job, faults, tries: 0)) == write(job, plan.make(job, faults)).replace(
+  stopped = write(job, plan.make(job, faults, Budget { tries: 0 }))
+  expect stopped == write(job, plan.make(job, faults)).replace(
     "those in time are full\n",
     "those in time are full\nThe search stopped early, so moving one fault might make room for another.\n",
   )
-  expect write(job, plan.make(job, faults, tries: 0)).contains("stopped early")
+  expect stopped.contains("stopped early")
 }
 
 test "a name can't send control codes to the terminal" {

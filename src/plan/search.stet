@@ -1,13 +1,6 @@
 // The search for a plan, which moves the faults that it has booked to make room for others.
 part of plan
 
-// Making room is a search, so it has a budget: the times that it may try a fault against a shift.
-// That's a few seconds of work. Repackings would soon spend it all, so the last of it is kept for
-// moving one fault aside.
-const search_budget = 400_000_000
-const kept_for_moves = 100_000_000
-const tries_in_each_direction = 10
-
 // Whether the shifts are the reserved ones, with faults added that aren't named.
 spec fn build_on(shifts: [Shift], reserved: [Shift]) -> Bool {
   shifts.size == reserved.size and every at, shift in shifts {
@@ -54,11 +47,11 @@ fn Plan.leave_out(
   reserved: [Shift],
   by_urgency: [Fault],
   next: Size,
-  budget: Int,
+  budget: Budget,
 ) {
   proved require next < by_urgency.size and @is_so_far(job, reserved, by_urgency[..next])
   proved require are_by_urgency(by_urgency, job.limits) and is_shut_out(@shifts, by_urgency[next])
-  proved require budget <= 0 or is_beyond_one_move(@shifts, by_urgency[next])
+  proved require budget.is_spent() or is_beyond_one_move(@shifts, by_urgency[next])
   claim @is_so_far(job, reserved, by_urgency[..next + 1])
 
   // All that's booked so far is named, or at least as urgent.
@@ -70,11 +63,13 @@ fn Plan.leave_out(
   }
 
   @unmet.push(fault)
-  if budget <= 0 { @stopped_early = true }
+  if budget.is_spent() { @stopped_early = true }
 }
 
+const passes_each_way = 10
+
 // Looks for a way to book all of these faults afresh, around the named ones. Taking them along the
-// line gathers neighbours into one shift, and any that are left over go first in the next try.
+// line gathers neighbours into one shift, and any that are left over go first in the next pass.
 fn repack(job: Job, reserved: [Shift], faults: [Fault]) -> List<Shift>? {
   proved require are_for(reserved, job)
   claim if result is some(shifts) {
@@ -85,7 +80,7 @@ fn repack(job: Job, reserved: [Shift], faults: [Fault]) -> List<Shift>? {
 
   for direction in [1, -1] {
     var order = faults.sorted_by(fault => direction * fault.start)
-    for _ in 0..tries_in_each_direction {
+    for _ in 0..passes_each_way {
       var shifts = copy reserved
       left = book_each(edit shifts, job, order)
       if left.is_empty() { return shifts }
@@ -111,11 +106,16 @@ fn places_in(shifts: [Shift]) -> Places {
 }
 
 // Looks for a booked fault that could go to another shift, and leave room for this one.
-fn move_one_aside(reserved: [Shift], shifts: [Shift], fault: Fault, edit budget: Int) -> Places? {
+fn move_one_aside(
+  reserved: [Shift],
+  shifts: [Shift],
+  fault: Fault,
+  edit budget: Budget,
+) -> Places? {
   proved require build_on(shifts, reserved)
-  claim if result is none and budget > 0 { is_beyond_one_move(shifts, fault) }
+  claim if result is none and not budget.is_spent() { is_beyond_one_move(shifts, fault) }
 
-  if budget <= 0 { return none }
+  if budget.is_spent() { return none }
 
   for at, shift in shifts {
     invariant every tried in 0..at { no_move_helps(shifts, tried, fault) }
@@ -125,7 +125,7 @@ fn move_one_aside(reserved: [Shift], shifts: [Shift], fault: Fault, edit budget:
       continue
     }
 
-    budget -= shift.faults.size
+    budget.pay_to_swap(shift)
     for leaving in shift.possession.named.size..shift.faults.size {
       invariant every tried in shift.possession.named.size..leaving {
         not shift.has_room_instead(fault, tried) or is_stuck(shifts, at, shift.faults[tried])
@@ -133,7 +133,7 @@ fn move_one_aside(reserved: [Shift], shifts: [Shift], fault: Fault, edit budget:
 
       if not shift.can_take_instead(fault, leaving) { continue }
       moved = shift.faults[leaving]
-      budget -= shifts.size
+      budget.pay_to_move(shifts)
       for to, other in reverse shifts {
         invariant every tried in to..shifts.size {
           tried == at or not shifts[tried].has_room_for(moved)
@@ -158,10 +158,10 @@ fn make_room(
   reserved: [Shift],
   shifts: [Shift],
   fault: Fault,
-  edit budget: Int,
+  edit budget: Budget,
 ) -> Places? {
   proved require are_for(reserved, job) and build_on(shifts, reserved)
-  claim if result is none and budget > 0 { is_beyond_one_move(shifts, fault) }
+  claim if result is none and not budget.is_spent() { is_beyond_one_move(shifts, fault) }
 
   if not reserved.any(shift => shift.can_take(fault)) {
     prove every at in 0..shifts.size { no_move_helps(shifts, at, fault) } by {
@@ -173,9 +173,7 @@ fn make_room(
 
   if move_one_aside(reserved, shifts, fault, edit budget) is some(places) { return places }
 
-  cost = 2 * tries_in_each_direction * (shifts.sum(shift => shift.faults.size) + 1) * shifts.size
-  if cost > budget - kept_for_moves { return none }
-  budget -= cost
+  if not budget.pay_to_repack(shifts, 2 * passes_each_way) { return none }
   places_in(try repack(job, reserved, shifts.flat_map(shift => copy shift.movable()) + [fault]))
 }
 
@@ -187,13 +185,13 @@ fn rebook(
   reserved: [Shift],
   by_urgency: [Fault],
   places: Places,
-  edit budget: Int,
+  edit budget: Budget,
 ) -> (Plan, Size) {
   proved require are_for(reserved, job) and every shift in reserved { shift.movable().is_empty() }
   proved require are_by_urgency(by_urgency, job.limits)
   claim result.1 <= by_urgency.size and result.0.is_so_far(job, reserved, by_urgency[..result.1])
 
-  budget -= by_urgency.size * job.possessions.size
+  budget.pay_to_rebook(by_urgency, reserved)
   var plan = Plan { shifts: copy reserved, unmet: [] }
   for done, fault in by_urgency {
     if places.get(fault.number) is some(at) and plan.shifts[at].can_take(fault) {
