@@ -1,6 +1,6 @@
 // Packs faults into possessions: the named ones where they belong, and then the most urgent first.
 // This file says what a sound plan is, and those in src/plan find one.
-part plan/booking, plan/budget, plan/search, proofs/moves, proofs/shifts
+part plan/booking, plan/budget, plan/room, plan/search, proofs/moves, proofs/shifts
 
 import ./fault { Fault, are_apart, are_by_urgency, chosen_are_apart, most_urgent_first }
 import ./job { BookingStep, Job }
@@ -57,7 +57,7 @@ pub spec fn Plan.is_for(self, job: Job, faults: [Fault]) -> Bool {
 }
 
 // Fails if a possession can't treat the faults that it names.
-pub fn make(job: Job, faults: [Fault], take budget: Budget = full_budget) -> Plan uses nothing {
+pub fn make(job: Job, faults: [Fault], budget: Budget = full_budget) -> Plan uses nothing {
   claim if job.possessions.all(possession => possession.named.is_empty()) { succeeds }
   claim if succeeds { are_for(result.shifts, job) }
 
@@ -95,25 +95,7 @@ pub fn make(job: Job, faults: [Fault], take budget: Budget = full_budget) -> Pla
   }
 
   Reserved { shifts: reserved, others } = Reserved.of(job, faults)
-  by_urgency = most_urgent_first(others, job.limits)
-  var plan = Plan { shifts: copy reserved, unmet: [] }, done = 0
-  while done < by_urgency.size {
-    // The plan is always sound for the faults that have had their turn. Only a rebooking sets
-    // `done` back, and the budget limits those.
-    invariant 0 <= done <= by_urgency.size and plan.is_so_far(job, reserved, by_urgency[..done])
-
-    fault = by_urgency[done]
-    if cheapest_shift(plan.shifts, fault) is some(at) {
-      plan.book(job, reserved, by_urgency, done, at)
-      done += 1
-    } else if make_room(job, reserved, plan.shifts, fault, edit budget) is some(places) {
-      (plan, done) = rebook(job, reserved, by_urgency[..done + 1], places, edit budget)
-    } else {
-      plan.leave_out(job, reserved, by_urgency, done, budget)
-      done += 1
-    }
-  }
-
+  plan = search_for_plan(job, reserved, most_urgent_first(others, job.limits), budget)
   proof shifts_are_apart(plan.shifts, faults)
   plan
 }
