@@ -95,7 +95,7 @@ pub fn make(job: Job, faults: [Fault], budget: Budget = full_budget) -> Plan use
   }
 
   Reserved { shifts: reserved, others } = Reserved.of(job, faults)
-  plan = search_for_plan(job, reserved, most_urgent_first(others, job.limits), budget)
+  plan = search_for_plan(reserved, most_urgent_first(others, job.limits), budget)
   proof shifts_are_apart(plan.shifts, faults)
   plan
 }

@@ -44,9 +44,9 @@ fn cheapest_shift(shifts: [Shift], fault: Fault) -> Size? {
 }
 
 // Books each fault in turn, and returns those for which there's no room.
-fn book_each(edit shifts: List<Shift>, job: Job, faults: [Fault]) -> List<Fault> {
-  proved require are_for(shifts, job)
-  claim are_for(shifts, job)
+fn book_each(edit shifts: List<Shift>, faults: [Fault]) -> List<Fault> {
+  claim shifts.size == (old shifts).size
+  claim every at, shift in shifts { shift.builds_on((old shifts)[at]) }
   claim every fault: Fault {
     times_booked(shifts, fault) + result.count_of(fault)
       == times_booked(old shifts, fault) + faults.count_of(fault)

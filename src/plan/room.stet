@@ -81,7 +81,7 @@ fn Search.move_one_aside(edit self, fault: Fault) -> Places? {
 // line gathers neighbours into one shift, and any that are left over go first in the next pass.
 fn Search.repack(self, faults: [Fault]) -> List<Shift>? {
   claim if result is some(shifts) {
-    are_for(shifts, @job) and every fault: Fault {
+    build_on(shifts, @reserved) and every fault: Fault {
       times_booked(shifts, fault) == times_booked(@reserved, fault) + faults.count_of(fault)
     }
   }
@@ -90,7 +90,7 @@ fn Search.repack(self, faults: [Fault]) -> List<Shift>? {
     var order = faults.sorted_by(fault => direction * fault.start)
     for _ in 0..passes_each_way {
       var shifts = copy @reserved
-      left = book_each(edit shifts, @job, order)
+      left = book_each(edit shifts, order)
       if left.is_empty() { return shifts }
 
       numbers = Set.of(left.map(fault => fault.number))

@@ -4,7 +4,6 @@
 part of plan
 
 type Search {
-  job: read Job,
   reserved: [Shift],    // with just the named faults
   by_urgency: [Fault],  // the others
   budget: Budget,
@@ -13,10 +12,10 @@ type Search {
   places: Places = Places(),
   rebook_until: Size = 0,  // the turn at which `places` stops applying
 }
-  claim are_for(@reserved, @job) and are_by_urgency(@by_urgency, @job.limits)
+  claim every shift in @reserved { are_by_urgency(@by_urgency, shift.limits) }
 
   // The plan is always sound for the faults that have had their turn.
-  claim @done <= @by_urgency.size and @plan.is_so_far(@job, @reserved, @by_urgency[..@done])
+  claim @done <= @by_urgency.size and @plan.is_so_far(@reserved, @by_urgency[..@done])
 
 // Whether the shifts are the reserved ones, with faults added that aren't named.
 spec fn build_on(shifts: [Shift], reserved: [Shift]) -> Bool {
@@ -26,9 +25,8 @@ spec fn build_on(shifts: [Shift], reserved: [Shift]) -> Bool {
 }
 
 // Whether it's a sound plan for the named faults and for those that have had their turn.
-spec fn Plan.is_so_far(self, job: Job, reserved: [Shift], done: [Fault]) -> Bool {
-  are_for(@shifts, job)
-    and build_on(@shifts, reserved)
+spec fn Plan.is_so_far(self, reserved: [Shift], done: [Fault]) -> Bool {
+  build_on(@shifts, reserved)
     and every fault: Fault {
       times_booked(@shifts, fault) + @unmet.count_of(fault)
         == times_booked(reserved, fault) + done.count_of(fault)
@@ -59,6 +57,19 @@ fn Search.book(edit self, at: Size) {
     fuller_allows_no_move(before, @plan.shifts, fault)
   }
 
+  // These two steps only make the proof quicker.
+  spec done = @by_urgency[..@done + 1]
+  prove every fault: Fault {
+    times_booked(@plan.shifts, fault) + @plan.unmet.count_of(fault)
+      == times_booked(@reserved, fault) + done.count_of(fault)
+  }
+
+  prove every shift in @plan.shifts {
+    every fault in shift.movable() {
+      any other in done { identical(other, fault) }
+    }
+  }
+
   @done += 1
 }
 
@@ -70,7 +81,7 @@ fn Search.leave_out(edit self) {
   // All that's booked so far is named, or at least as urgent.
   fault = @by_urgency[@done]
   prove every shift in @plan.shifts { not shift.could_make_room_for(fault) } by {
-    prove every other in shift.movable() { not other.is_less_urgent(fault, @job.limits) }
+    prove every other in shift.movable() { not other.is_less_urgent(fault, shift.limits) }
 
     cannot_make_room(shift, fault)
   }
@@ -111,14 +122,14 @@ fn Search.take_turn(edit self) {
   }
 }
 
-// Books these faults around the reserved ones.
-fn search_for_plan(job: Job, reserved: [Shift], by_urgency: [Fault], budget: Budget) -> Plan {
-  proved require are_for(reserved, job) and every shift in reserved { shift.movable().is_empty() }
-  proved require are_by_urgency(by_urgency, job.limits)
-  claim result.is_so_far(job, reserved, by_urgency)
+// Books these faults around the named ones. The reserved shifts hold all that it needs of the job.
+fn search_for_plan(reserved: [Shift], by_urgency: [Fault], budget: Budget) -> Plan {
+  proved require every shift in reserved { shift.movable().is_empty() }
+  proved require every shift in reserved { are_by_urgency(by_urgency, shift.limits) }
+  claim result.is_so_far(reserved, by_urgency)
 
   // Only a rebooking sets `done` back, and the budget limits those.
-  var search = Search { job, reserved, by_urgency, budget, plan: Plan.starting_from(reserved) }
+  var search = Search { reserved, by_urgency, budget, plan: Plan.starting_from(reserved) }
   while search.done < by_urgency.size { search.take_turn() }
   search.plan
 }
