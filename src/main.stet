@@ -24,67 +24,19 @@ data Options {
 
 Options is cli.Cli { job as "JOB" }
 
-// What's printed and what's drawn is a sound plan for the job that was read, and for all of the
-// faults on its line: those of its recording, if it has one.
-claim before report.write(given, planned, finished) {
-  any job.parse(_) returned parsed { identical(parsed, given) } and match given.recording {
-    none => any survey.find_faults(length, _, surveyed) returned faults {
-      length == given.length
-        and surveyed == given.surveyed
-        and planned.is_for(given, faults)
-        and finished.is_empty()
-    }
-    some(named) => any recording.find_faults(taken, assumed, surveyed) returned findings {
-      any rows.parse(_, length, last_day) returned parsed {
-        identical(parsed, taken) and length == given.length and last_day == surveyed
-      }
-        and assumed == named.assumed
-        and surveyed == time.date(given.surveyed)
-        and planned.is_for(given, findings.faults)
-        and finished == findings.finished
-    }
-  }
-}
-
-claim before picture.draw(given, planned) {
-  any job.parse(_) returned parsed { identical(parsed, given) } and match given.recording {
-    none => any survey.find_faults(length, _, surveyed) returned faults {
-      length == given.length and surveyed == given.surveyed and planned.is_for(given, faults)
-    }
-    some(named) => any recording.find_faults(taken, assumed, surveyed) returned findings {
-      any rows.parse(_, length, last_day) returned parsed {
-        identical(parsed, taken) and length == given.length and last_day == surveyed
-      }
-        and assumed == named.assumed
-        and surveyed == time.date(given.surveyed)
-        and planned.is_for(given, findings.faults)
-    }
-  }
-}
-
 type Failure = bad_input(Text) | write_failed(Text)
 
 fn refusal(file: cli.File, invalid: job.Invalid) -> Failure {
   :bad_input("{file.text()}: {invalid.message}")
 }
 
+fn read_input(path: Path) -> List<u8> {
+  io.read(path) catch e { fail Failure.bad_input("{e}") }
+}
+
 fn read_job(file: cli.File) -> job.Job {
-  source = io.read(file.path()) catch e { fail Failure.bad_input("{e}") }
+  source = read_input(file.path())
   job.parse(source) catch e { fail refusal(file, e) }
-}
-
-fn refuse_folder(svg: cli.File) {
-  name = svg.text()
-  stat = io.stat(svg.path()) catch e { fail Failure.write_failed("{e}") }
-  if stat?.kind == :folder or ["/", "/.", "/.."].any(ending => name.ends_with(ending)) {
-    fail Failure.write_failed("{name}: the picture can't be written there, as that names a folder")
-  }
-}
-
-fn refuse_to_replace(input: Path, name: Str, svg: cli.File?) {
-  file = svg else return
-  is_input = io.is_same_file(file.path(), input) catch e { fail Failure.write_failed("{e}") }
-  if is_input { fail Failure.bad_input("the picture would replace {name}") }
 }
 
 // Reads the job file again, as a config. The limits in package.stet then allow just the file that
@@ -107,31 +59,39 @@ fn recording_path(job_file: cli.File, given: job.Job) -> Path {
   path else fail Failure.bad_input("the recording's name isn't a path")
 }
 
-fn read_recording(options: Options, given: job.Job, named: job.Recording) -> Findings {
-  if options.seed is not none {
-    fail Failure.bad_input("--seed can't be used with a recording")
-  }
-
-  // This comes first, since a file that the program may edit can't be read as a config.
-  refuse_to_replace(options.job.path(), "the job file", options.svg)
-  path = recording_path(options.job, given)
-  source = io.read(path) catch e { fail Failure.bad_input("{e}") }
-  refuse_to_replace(path, "the recording", options.svg)
-
+fn recorded_faults(source: [u8], given: job.Job, entry: job.Recording) -> Findings {
   surveyed = given.survey_day()
   {
     taken = rows.parse(source, given.length, surveyed)
-    recording.find_faults(taken, named.assumed, surveyed)
+    recording.find_faults(taken, entry.assumed, surveyed)
   } catch e {
-    fail Failure.bad_input("{named.file}: {e.message}")
+    fail Failure.bad_input("{entry.file}: {e.message}")
   }
 }
 
-fn save_picture(file: cli.File, job_file: cli.File, svg: Str) {
-  refuse_to_replace(job_file.path(), "the job file", file)
-  io.save_or_print(file.path(), add => add(svg)) catch e { fail Failure.write_failed("{e}") }
+fn Options.refuse_svg_folder(self) {
+  svg = @svg else return
+  name = svg.text()
+  stat = io.stat(svg.path()) catch e { fail Failure.write_failed("{e}") }
+  if stat?.kind == :folder or ["/", "/.", "/.."].any(ending => name.ends_with(ending)) {
+    fail Failure.write_failed("{name}: the picture can't be written there, as that names a folder")
+  }
 }
 
+fn Options.refuse_svg_over(self, input: Path, name: Str) {
+  svg = @svg else return
+  is_input = io.is_same_file(svg.path(), input) catch e { fail Failure.write_failed("{e}") }
+  if is_input { fail Failure.bad_input("the picture would replace {name}") }
+}
+
+fn Options.refuse_svg_over_job(self) { @refuse_svg_over(@job.path(), "the job file") }
+
+// A run reports only the first thing that's wrong, and the checks are all here, in order. Nothing
+// is written until they've all passed.
+//
+// A job that names a recording is read again as a config, and the runtime refuses a config that the
+// program may edit. It may edit what --svg names, and all that's in it if it's a folder. So both
+// are ruled out before that second reading, which would otherwise fail and blame the recording.
 fn run(options: Options) {
   // The same job always gives the same output.
   claim never uses Clock
@@ -142,13 +102,20 @@ fn run(options: Options) {
     any job.parse(_) returned parsed { seed == (options.seed else parsed.seed) }
   }
 
-  // This comes first, since the program may edit all that's in such a folder, and so couldn't read
-  // a job there as a config.
-  if options.svg is some(file) { refuse_folder(file) }
-
+  options.refuse_svg_folder()
   given = read_job(options.job)
   findings = match given.recording {
-    some(named) => read_recording(options, given, named)
+    some(entry) => {
+      if options.seed is not none {
+        fail Failure.bad_input("--seed can't be used with a recording")
+      }
+
+      options.refuse_svg_over_job()
+      path = recording_path(options.job, given)
+      source = read_input(path)
+      options.refuse_svg_over(path, "the recording")
+      recorded_faults(source, given, entry)
+    }
     none => Findings {
       faults: survey.find_faults(given.length, options.seed else given.seed, given.surveyed),
     }
@@ -156,7 +123,9 @@ fn run(options: Options) {
 
   planned = plan.make(given, findings.faults) catch e { fail refusal(options.job, e) }
   if options.svg is some(file) {
-    save_picture(file, options.job, picture.draw(given, planned))
+    svg = picture.draw(given, planned)
+    options.refuse_svg_over_job()  // A job with no recording hasn't had this check yet.
+    io.save_or_print(file.path(), add => add(svg)) catch e { fail Failure.write_failed("{e}") }
   }
 
   io.with_stdout(add => add(report.write(given, planned, findings.finished))) catch e {
@@ -179,3 +148,28 @@ pub fn main() -> u8 {
 
   0
 }
+
+// Whether it's a sound plan for the job that was read, and for all of the faults on its line: those
+// of its recording, if it has one. Any list of finished faults has to be that line's too.
+spec fn is_plan_for_input(given: job.Job, planned: plan.Plan, finished: [Int]?) -> Bool {
+  any job.parse(_) returned parsed { identical(parsed, given) } and match given.recording {
+    none => any survey.find_faults(length, _, surveyed) returned faults {
+      length == given.length
+        and surveyed == given.surveyed
+        and planned.is_for(given, faults)
+        and (finished is not some(numbers) or numbers.is_empty())
+    }
+    some(entry) => any recording.find_faults(taken, assumed, surveyed) returned findings {
+      any rows.parse(_, length, last_day) returned parsed {
+        identical(parsed, taken) and length == given.length and last_day == surveyed
+      }
+        and assumed == entry.assumed
+        and surveyed == time.date(given.surveyed)
+        and planned.is_for(given, findings.faults)
+        and (finished is not some(numbers) or numbers == findings.finished)
+    }
+  }
+}
+
+claim before report.write(given, planned, finished) { is_plan_for_input(given, planned, finished) }
+claim before picture.draw(given, planned) { is_plan_for_input(given, planned, none) }
