@@ -11,11 +11,6 @@ spec fn differ_in_latest(readings: [Reading], others: [Reading], last: Int) -> B
     }
 }
 
-// How far the reading is under the limit, in the limit's units.
-spec fn margin(reading: Reading, measure: Measure, limit: ExactLimit) -> Int {
-  limit.units - reading.sizes.get(measure).units * 10_000_000_000_000
-}
-
 spec fn is_no_steeper(trend: Trend, other: Trend) -> Bool {
   trend.per_day * other.parts_per_mm <= other.per_day * trend.parts_per_mm
 }
