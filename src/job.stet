@@ -15,6 +15,12 @@ pub type Hundredths = Decimal(2)
 pub type Hours = Hundredths where 0 < it <= 72
 pub const hundredth_of_an_hour = 36s
 
+// Rounds up to what a job file can say, so that nothing looks shorter than it is, and the planner
+// can ask for just that.
+pub fn hours_in(seconds: Int) -> Hundredths {
+  Hundredths.units(seconds.ceil_div(hundredth_of_an_hour.seconds()))
+}
+
 pub type BookingStep = Hundredths where 0.01 <= it <= 24  // in hours
 
 pub type Thousandths = Decimal(3)

@@ -76,6 +76,10 @@ test "a damaged job is read or refused, without a panic" (position: u16, new_byt
   _ = parse(source) catch e { expect not e.message.is_empty() }
 }
 
+test "hours are rounded up, and written to two places" {
+  expect [8h, 1h + 1s, 0s].map(length => "{hours_in(length.seconds())}") == ["8.00", "1.01", "0.00"]
+}
+
 const with_recording = `
   "recording": "runs.csv",
   "assumed_growth_mm_per_day": {"top": 0.001, "alignment": 0.045, "cant": 1, "twist": 10},

@@ -118,9 +118,8 @@ fn Picture.track(self) -> Html {
 fn Picture.weekend(self, shift: Shift, colour: Colour, label_y: F64) -> Html {
   possession = shift.possession
   y = @layout.y(possession.closes)
-  used = Duration.from_seconds(shift.seconds())
-  load = "{wording.hours(used)} of {wording.hours(possession.length())} h"
-  share = used.float_seconds() / possession.length().float_seconds()
+  load = wording.load(shift)
+  share = F64(shift.seconds()) / possession.length().float_seconds()
   gauge = @layout.right + 72.0
   group(colour, "{wording.day_and_time(possession.opens)}: {load}", [
     rect("pale", left, y - 2.0, @layout.right - left, 4.0),

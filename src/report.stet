@@ -31,13 +31,11 @@ fn shift_section(job: Job, shift: Shift) -> Text {
   heading = "{wording.day_and_time(possession.opens)} to {wording.day_and_time(possession.closes)}"
   if shift.faults.is_empty() { return "{heading}: not used\n" }
 
-  used = wording.hours(Duration.from_seconds(shift.seconds()))
-  load = "{used} of {wording.hours(possession.length())} h"
   metres =
     "{shift.trip.work.with_commas()} m tamped, {shift.trip.travel().with_commas()} m travelled"
   var rows: List<List<Text>> = [fault_headings]
   for fault in shift.route() { rows.push(fault_cells(job, fault)) }
-  "{heading}: {load}, {metres}\n{unicode.format_table(rows, alignments)}"
+  "{heading}: {wording.load(shift)}, {metres}\n{unicode.format_table(rows, alignments)}"
 }
 
 fn need_cells(job: Job, fault: Fault) -> List<Text> {

@@ -4,7 +4,7 @@ part proofs/room, proofs/route
 
 import ./fault { Chainage, Fault, are_along_the_line, are_apart }
 import ./geometry { Limits }
-import ./job { Hundredths, Job, Possession, Tamper, hundredth_of_an_hour }
+import ./job { Hundredths, Job, Possession, Tamper, hours_in }
 
 // Whether tamping `work` metres, on a round trip between two chainages, takes at most `seconds`.
 // It's work / working speed + travel / travel speed <= hours, multiplied out so that nothing is
@@ -56,27 +56,27 @@ pub fn Trip.span(self) -> Int { @high - @low }
 
 pub fn Trip.travel(self) -> Int { 2 * @span() - @work }
 
+// The seconds that the trip takes, times both of the tamper's speeds, so that it's a whole number.
+fn Trip.scaled_seconds(self, tamper: Tamper) -> Int {
+  3600 * (@work * tamper.travel_speed + @travel() * tamper.working_speed)
+}
+
 // Returns the time that the trip takes, rounded up to a second.
 pub fn Trip.seconds(self, tamper: Tamper) -> Int {
   claim is_time_enough(tamper, @work, @low, @high, result)
   claim not is_time_enough(tamper, @work, @low, @high, result - 1)
 
-  scaled = 3600 * (@work * tamper.travel_speed + @travel() * tamper.working_speed)
-  scaled.ceil_div(tamper.working_speed * tamper.travel_speed)
+  @scaled_seconds(tamper).ceil_div(tamper.working_speed * tamper.travel_speed)
 }
 
 // The search asks this hundreds of millions of times, so it doesn't divide.
 fn Trip.fits_in(self, tamper: Tamper, length: Duration) -> Bool {
   claim result == is_time_enough(tamper, @work, @low, @high, length.seconds())
 
-  3600 * (@work * tamper.travel_speed + @travel() * tamper.working_speed)
-    <= length.seconds() * tamper.working_speed * tamper.travel_speed
+  @scaled_seconds(tamper) <= length.seconds() * tamper.working_speed * tamper.travel_speed
 }
 
-// It's rounded up to what a job file can say, so that the planner can ask for just that.
-pub fn Trip.hours(self, tamper: Tamper) -> Hundredths {
-  Hundredths.units(@seconds(tamper).ceil_div(hundredth_of_an_hour.seconds()))
-}
+pub fn Trip.hours(self, tamper: Tamper) -> Hundredths { hours_in(@seconds(tamper)) }
 
 // Whether one trip can treat all of these faults in that many seconds.
 pub spec fn can_treat_in(tamper: Tamper, faults: [Fault], seconds: Int) -> Bool {

@@ -2,9 +2,10 @@
 import time
 import ./fault { Fault }
 import ./geometry { Measure }
-import ./job { Job, hundredth_of_an_hour }
+import ./job { Job, hours_in }
 import ./need { Need, Weekend }
 import ./plan { Plan }
+import ./shift { Shift }
 
 const weekdays = ["Mon", "Tue", "Wed", "Thu", "Fri", "Sat", "Sun"]
 
@@ -18,10 +19,9 @@ pub fn day_and_time(moment: Moment) -> Text {
   "{day(moment)} {clock.hour.zero_pad(2)}:{clock.minute.zero_pad(2)}"
 }
 
-// Rounds up, so that nothing looks shorter than it is.
-pub fn hours(length: Duration) -> Text {
-  hundredths = length.seconds().ceil_div(hundredth_of_an_hour.seconds())
-  "{hundredths / 100}.{(hundredths % 100).zero_pad(2)}"
+// How much of its possession a shift uses, as in "1.82 of 1.85 h".
+pub fn load(shift: Shift) -> Text {
+  "{hours_in(shift.seconds())} of {hours_in(shift.possession.length().seconds())} h"
 }
 
 // Whether the text gives this weekend's date, with a mark unless a job file can ask for it.
@@ -67,5 +67,3 @@ pub fn summary(job: Job, plan: Plan) -> Text {
   survey = "{job.length.with_commas()} m surveyed on {day(job.surveyed)}"
   "{survey}. {faults}: {planned.with_commas()} planned, {plan.unmet.size.with_commas()} can't be met."
 }
-
-expect hours(8h) == "8.00" and hours(1h + 1s) == "1.01" and hours(0s) == "0.00"
