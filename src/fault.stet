@@ -14,7 +14,7 @@ pub type SurveyTime = Moment
   where it.seconds().abs() <= 40_000_000_000,  // about the years 700 to 3200
     it.micros() % 1_000_000 == 0
 
-type Millimetres = Geometry where it.is_between(0.0, 100.0)
+type SurveySizes = Geometry where it.is_between(0.0, 100.0)
 type DailyGrowth = Geometry where it.is_between(0.001, 10.0)
 
 const seconds_per_day = 86_400.0
@@ -24,7 +24,7 @@ const earliest_deadline = -110_000 * 86_400
 const latest_deadline = 1_100_000 * 86_400
 
 pub type Forecast =
-  | generated(measures: Millimetres, growth: DailyGrowth)  // at the survey, and in a day
+  | generated(measures: SurveySizes, growth: DailyGrowth)  // at the survey, and in a day
   | recorded(last_read: Date, trends: PerMeasure<Trend>)
 
 pub data Fault {

@@ -66,8 +66,8 @@ test "a fault is within its limits before its deadline, and never from then on" 
   expect not fault.is_within(limits, deadline + gap)
 
   // The measure that's named is one that has reached its limit. Rounding can put off its second.
-  named = fault.critical_measure(limits)
-  expect fault.measures_at(deadline + 1s).get(named) >= limits.mm.get(named)
+  critical = fault.critical_measure(limits)
+  expect fault.measures_at(deadline + 1s).get(critical) >= limits.mm.get(critical)
 }
 
 fn recorded_with(trend: fn(Measure) -> Trend) -> Fault {

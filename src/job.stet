@@ -168,7 +168,7 @@ fn read_possessions(entries: [WeekendEntry], surveyed: Date) -> List<Possession>
   possessions
 }
 
-fn read_recording(file: JobFile) -> Recording? {
+fn read_recording_fields(file: JobFile) -> Recording? {
   name = file.recording else {
     if file.assumed_growth_mm_per_day is none { return none }
     fail Invalid { message: "assumed_growth_mm_per_day needs a recording" }
@@ -207,7 +207,7 @@ pub fn parse(source: [u8]) -> Job uses nothing {
     name: file.name,
     length: file.length_m,
     seed: file.seed else 1,
-    recording: read_recording(file),
+    recording: read_recording_fields(file),
     surveyed: file.surveyed.start_of_day(),
     tamper: read_tamper(file.tamper, file.length_m),
     limits: Limits(file.limits_mm),

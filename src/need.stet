@@ -145,7 +145,7 @@ fn weekend_for(job: Job, fault: Fault, hours: Hundredths) -> Weekend {
   var opens = Moment.from_seconds(last_saturday(deadline.seconds(), length.seconds()))
 
   // After a survey on that Sunday, there's still time until the end of Monday.
-  surveyed = time.date(job.surveyed)
+  surveyed = job.survey_day()
   sunday = opens + 24h
   if time.date(sunday) == surveyed and length <= 48h and sunday + length < deadline {
     opens = sunday

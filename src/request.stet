@@ -120,7 +120,7 @@ fn weekends_until(job: Job, last: Date) -> List<Request> {
   claim every request in result { request.is_for(job) and request.faults.is_empty() }
   claim are_weekends_apart(result)
 
-  surveyed = time.date(job.surveyed)
+  surveyed = job.survey_day()
   var weekends = List<Request>()
   for at, date in surveyed.through(last) {
     invariant every request in weekends { request.date.day_number() < surveyed.day_number() + at }
@@ -156,7 +156,7 @@ pub fn Requests.of(job: Job, unmet: [Fault]) -> Requests {
   }
 
   needs = unmet.map(fault => needed_day(job, fault))
-  last = needs.filter_map(need => need).max() else time.date(job.surveyed)
+  last = needs.filter_map(need => need).max() else job.survey_day()
   var weekends = weekends_until(job, last), none_found = List<Fault>()
   for turn, fault in unmet {
     invariant every request in weekends { request.is_for(job) }
