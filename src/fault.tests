@@ -1,12 +1,11 @@
-const limits = Limits(Geometry { top: 20.0, alignment: 16.0, cant: 14.0, twist: 12.0 })
-const survey = Moment.from_seconds(1_799_020_800)
+import ./samples { sample_limits, survey_day }
 
 fn fault_with(measures: Geometry, growth: Geometry) -> Fault {
   Fault {
     number: 1,
     start: 100,
     end: 150,
-    surveyed: survey,
+    surveyed: survey_day,
     forecast: :generated(measures, growth),
   }
 }
@@ -16,18 +15,22 @@ test "each measure grows at its own rate" {
     Geometry { top: 1.0, alignment: 2.0, cant: 3.0, twist: 4.0 },
     Geometry { top: 0.5, alignment: 0.25, cant: 1.0, twist: 2.0 },
   )
-  expect fault.measures_at(survey + 96h)
+  expect fault.measures_at(survey_day + 96h)
     == Geometry { top: 3.0, alignment: 3.0, cant: 7.0, twist: 12.0 }
 }
 
 test "any one measure can set the deadline, and reaching a limit is too late" {
   fast = each(Measure.all)
-  fault =
-    fault_with(limits.mm - 5.0, Geometry.by(measure => if measure == fast { 0.5 } else { 0.1 }))
-  expect fault.critical_measure(limits) == fast
-  expect fault.deadline(limits) == survey + 240h
-  expect fault.is_within(limits, survey + 240h - 1s)
-  expect not fault.is_within(limits, survey + 240h)
+  fault = fault_with(sample_limits.mm - 5.0, Geometry.by(measure => if measure == fast {
+    0.5
+  } else {
+    0.1
+  }))
+
+  expect fault.critical_measure(sample_limits) == fast
+  expect fault.deadline(sample_limits) == survey_day + 240h
+  expect fault.is_within(sample_limits, survey_day + 240h - 1s)
+  expect not fault.is_within(sample_limits, survey_day + 240h)
 }
 
 test "the measure that's nearest its limit needn't be the first to reach it" {
@@ -35,12 +38,12 @@ test "the measure that's nearest its limit needn't be the first to reach it" {
     Geometry { top: 19.0, alignment: 1.0, cant: 1.0, twist: 2.0 },
     Geometry { top: 0.01, alignment: 0.01, cant: 0.01, twist: 1.0 },
   )
-  expect fault.critical_measure(limits) == :twist
+  expect fault.critical_measure(sample_limits) == :twist
 }
 
 test "a fault that's already over its limit has a deadline before the survey" {
-  fault = fault_with(limits.mm + 1.0, Geometry.by(_ => 0.5))
-  expect fault.deadline(limits) == survey - 48h
+  fault = fault_with(sample_limits.mm + 1.0, Geometry.by(_ => 0.5))
+  expect fault.deadline(sample_limits) == survey_day - 48h
 }
 
 test "the slowest growth has a deadline, however far off, at either end of the calendar" {
@@ -60,19 +63,19 @@ test "a fault is within its limits before its deadline, and never from then on" 
     Geometry.by(measure => F64(sizes[Int(measure)]) / 10.0),
     Geometry.by(measure => (F64(rates[Int(measure)]) + 1.0) / 300.0),
   )
-  deadline = fault.deadline(limits)
+  deadline = fault.deadline(sample_limits)
   gap = Duration.from_seconds(seconds)
-  expect fault.is_within(limits, deadline - 1s - gap)
-  expect not fault.is_within(limits, deadline + gap)
+  expect fault.is_within(sample_limits, deadline - 1s - gap)
+  expect not fault.is_within(sample_limits, deadline + gap)
 
   // The measure that's named is one that has reached its limit. Rounding can put off its second.
-  critical = fault.critical_measure(limits)
-  expect fault.measures_at(deadline + 1s).get(critical) >= limits.mm.get(critical)
+  critical = fault.critical_measure(sample_limits)
+  expect fault.measures_at(deadline + 1s).get(critical) >= sample_limits.mm.get(critical)
 }
 
 fn recorded_with(trend: fn(Measure) -> Trend) -> Fault {
-  forecast = Forecast.recorded(time.date(survey), PerMeasure<Trend>.by(trend))
-  Fault { number: 1, start: 100, end: 101, surveyed: survey, forecast }
+  forecast = Forecast.recorded(time.date(survey_day), PerMeasure<Trend>.by(trend))
+  Fault { number: 1, start: 100, end: 101, surveyed: survey_day, forecast }
 }
 
 fn trend_of(at_survey: Int, per_day: Int, parts_per_mm: Int) -> Trend {
@@ -97,15 +100,15 @@ test "a recorded measure reaches a limit just when it equals it, whatever floats
   })
 
   reached = all_at(F64(Int(size) + 1 + per_day * days) / 1_000.0)
-  expect fault.deadline(reached) == survey + 24h * days
+  expect fault.deadline(reached) == survey_day + 24h * days
   expect fault.critical_measure(reached) == fast
 }
 
 test "a limit's last digit counts" {
   fault = recorded_with(_ => trend_of(1_000, 10, 100))
-  expect fault.deadline(all_at(12.3)) == survey + 24h * 23
-  expect fault.deadline(all_at(12.3000000000001)) == survey + 24h * 23 + 1s
-  expect recorded_with(_ => trend_of(0, 10, 100)).deadline(all_at(1e-300)) == survey + 1s
+  expect fault.deadline(all_at(12.3)) == survey_day + 24h * 23
+  expect fault.deadline(all_at(12.3000000000001)) == survey_day + 24h * 23 + 1s
+  expect recorded_with(_ => trend_of(0, 10, 100)).deadline(all_at(1e-300)) == survey_day + 1s
 }
 
 test "of recorded measures that tie the first is named, but a fraction of a second is no tie" {
@@ -116,13 +119,14 @@ test "of recorded measures that tie the first is named, but a fraction of a seco
   expect fault.critical_measure(all_at(12.3)) == :cant
 
   nearly = Limits(Geometry { ..all_at(12.3).mm, twist: 12.299999999 })
-  expect fault.deadline(nearly) == survey + 24h * 30 and fault.critical_measure(nearly) == :twist
+  expect fault.deadline(nearly) == survey_day + 24h * 30
+    and fault.critical_measure(nearly) == :twist
 }
 
 test "the slowest recorded growth has a deadline, from the longest gap between readings" {
   (parts, per_day) = (10_000_000, 10_000)
   expect recorded_with(_ => trend_of(0, per_day, parts)).deadline(all_at(1_000.0))
-    == survey + 24h * 1_000_000
+    == survey_day + 24h * 1_000_000
   expect recorded_with(_ => trend_of(100 * parts, per_day, parts)).deadline(all_at(1.0))
-    == survey - 24h * 99_000
+    == survey_day - 24h * 99_000
 }

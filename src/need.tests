@@ -1,6 +1,6 @@
-import ./job { Possession, Tamper }
+import ./job { Possession }
 import ./plan
-import ./samples { fault_at, job_with, survey_day, weekend }
+import ./samples { crawling_job, fault_at, job_with, survey_day, weekend }
 import ./survey
 
 fn saturday_for(fault: Fault) -> Text {
@@ -37,12 +37,7 @@ test "after a survey on its Sunday, a weekend is past only if that Sunday wouldn
     == :open(date("2027-01-10"))
 
   // At 1 km/h throughout, the first trip ends with Monday, and the second 7.2 s later.
-  slow = Job {
-    ..job,
-    length: 40_000,
-    tamper: Tamper { working_speed: 1_000, travel_speed: 1_000, depot: 0 },
-  }
-
+  slow = Job { ..crawling_job, surveyed }
   expect Need.of(slow, Fault { ..fault_at(23_900, 100, 4.0), surveyed }).weekend
     == :open(date("2027-01-10"))
   expect Need.of(slow, Fault { ..fault_at(23_901, 100, 4.0), surveyed }).weekend
@@ -51,11 +46,9 @@ test "after a survey on its Sunday, a weekend is past only if that Sunday wouldn
 
 test "no weekend is named for a fault that takes longer than any possession may" {
   // At 1 km/h throughout, there and back is 72 hours for the first, and 7.2 s more for the second.
-  tamper = Tamper { working_speed: 1_000, travel_speed: 1_000, depot: 0 }
-  job = Job { ..job_with([]), length: 40_000, tamper }
-  expect Need.of(job, fault_at(35_900, 100, 30.0))
+  expect Need.of(crawling_job, fault_at(35_900, 100, 30.0))
     == Need { weekend: :open(date("2027-01-30")), hours: 72, reason: :none_in_time }
-  expect Need.of(job, fault_at(35_901, 100, 30.0))
+  expect Need.of(crawling_job, fault_at(35_901, 100, 30.0))
     == Need { weekend: :none_long_enough, hours: 72.01, reason: :none_in_time }
 }
 

@@ -75,10 +75,10 @@ test "the line's name can't add markup" {
   expect svg.contains("&lt;script&gt;A &amp; B") and not svg.contains("<script")
 }
 
-// Returns the `y` of the first shape in the group that begins with this tag.
-fn y_of(group: Str, tag: Str) -> F64 {
-  shape = group.cut_text(tag).1 else panic("it isn't drawn")
-  after = shape.cut_text(" y='").1 else panic("it has a place")
+// Returns an attribute of the first shape in the text that has this tag.
+fn attribute(shapes: Str, tag: Str, name: Str) -> F64 {
+  shape = shapes.cut_text("{tag} class=").1 else panic("it's drawn")
+  after = shape.cut_text(" {name}='").1 else panic("it has one")
   after.cut('\'').0.to_float() else panic("that's a number")
 }
 
@@ -86,7 +86,7 @@ fn y_of(group: Str, tag: Str) -> F64 {
 fn label_drifts(job: Job) -> List<F64> {
   svg = drawn(job, [])
   groups = svg.lines().filter(line => line.contains(" h</title>"))
-  groups.map(group => (y_of(group, "<text") - 4.0) - (y_of(group, "<rect") + 2.0))
+  groups.map(group => (attribute(group, "text", "y") - 4.0) - (attribute(group, "rect", "y") + 2.0))
 }
 
 test "with Saturday and Sunday nights all spring, each date stays beside its own weekend" {
@@ -128,16 +128,11 @@ test "every date is written within two days of its band" (seed: u64) {
   for drift in drifts { expect drift.abs() < two_days }
 }
 
-// Returns an attribute of the first shape in the text that has it.
-fn attribute(shapes: Str, name: Str) -> F64 {
-  after = shapes.cut_text(" {name}='").1 else panic("it has one")
-  after.cut('\'').0.to_float() else panic("that's a number")
-}
-
 // Returns the `y` of the middle of an unmet fault's ring, and of its cross.
 fn marks_of(group: Str) -> (F64, F64) {
-  marks = group.cut_text("<circle").1 else panic("it has a ring")
-  (attribute(marks, "cy"), (attribute(marks, "y1") + attribute(marks, "y2")) / 2.0)
+  after_ring = group.cut_text("<circle").1 else panic("it has a ring")
+  (top, bottom) = (attribute(after_ring, "line", "y1"), attribute(after_ring, "line", "y2"))
+  (attribute(group, "circle", "cy"), (top + bottom) / 2.0)
 }
 
 // With their strokes, a ring and a cross each reach about five pixels from their middles.
@@ -196,12 +191,12 @@ test "every ring is clear of its cross, and each is by its own time" (seed: u64)
 fn lines_through_depot(svg: Str) -> List<Text> {
   before = svg.cut_text(">Depot<").0
   label = before.cut_last('<').1 else panic("it's drawn")
-  (x, baseline) = (attribute(label, "x"), attribute(label, "y"))
+  (x, baseline) = (attribute(label, "text", "x"), attribute(label, "text", "y"))
   groups = svg.lines().filter(group => group.contains("<title>F"))
   lines = groups.flat_map(group => group.split('<').filter(tag => tag.starts_with("line ")))
   through = lines.filter(line => {
-    (x1, x2) = (attribute(line, "x1"), attribute(line, "x2"))
-    (y1, y2) = (attribute(line, "y1"), attribute(line, "y2"))
+    (x1, x2) = (attribute(line, "line", "x1"), attribute(line, "line", "x2"))
+    (y1, y2) = (attribute(line, "line", "y1"), attribute(line, "line", "y2"))
     min(x1, x2) < x + 20.0
       and max(x1, x2) > x - 20.0
       and min(y1, y2) < baseline + 3.0
@@ -232,7 +227,7 @@ test "a recording's labels stay apart and over the line, however its faults crow
   svg = drawn(Job { ..one_weekend, recording }, starts.map(start => fault_at(start, 1, 20.0)))
 
   // A label's leader is the first line in its group.
-  xs = starts.map(start => attribute(group_for(svg, start), "x1"))
+  xs = starts.map(start => attribute(group_for(svg, start), "line", "x1"))
   right = Layout.new(one_weekend, starts.size).right
   expect xs.all(x => left <= x <= right)
   for at in 1..xs.size { expect xs[at] - xs[at - 1] > label_room - 0.2 }

@@ -108,19 +108,24 @@ test "a plan for a generated line keeps the spec's rules, worked out afresh" (
   }
 }
 
+// Whether the possession could treat just these faults, with time to spare.
+fn is_easily_done(job: Job, possession: Possession, faults: [Fault]) -> Bool {
+  rounding = 1e-9
+  hours = possession.length().float_seconds() / 3_600.0
+  faults.all(fault => is_sound_at(job, fault, possession.closes))
+    and hours_to_tamp(job.tamper, faults) <= hours - rounding
+}
+
 // Returns the unmet faults that a possession could take in place of its less urgent ones, other
 // than those that it names.
 fn passed_over(job: Job, plan: Plan) -> List<Int> {
-  rounding = 1e-9
   wronged = plan.unmet.filter(fault => plan.shifts.any(shift => {
     deadline = fault.deadline(job.limits)
     kept = shift.faults.filter(other => {
       other.deadline(job.limits) <= deadline or shift.possession.named.has(other.number)
     })
 
-    hours = shift.possession.length().float_seconds() / 3_600.0
-    is_sound_at(job, fault, shift.possession.closes)
-      and hours_to_tamp(job.tamper, kept + [fault]) <= hours - rounding
+    is_easily_done(job, shift.possession, kept + [fault])
   }))
 
   wronged.map(fault => fault.number)
@@ -153,17 +158,57 @@ test "room that a later repacking opens up goes to the urgent fault that was lef
   expect_none_dropped(job, faults)
 }
 
+// How many weekends and faults a line has, and the bounds below which the rest is drawn.
+data LineKind {
+  weekends: Size,
+  extra_minutes: Int,  // beyond 90, in a possession
+  depot: Int,
+  faults: Size,
+  spacing: Int,
+  extra_metres: Int,  // beyond 20, in a fault
+  extra_days: Int,    // beyond 6, until it's due
+}
+
+const crowded = LineKind {
+  weekends: 3,
+  extra_minutes: 120,
+  depot: 8_000,
+  faults: 14,
+  spacing: 600,
+  extra_metres: 500,
+  extra_days: 40,
+}
+
+// Its faults are short and far apart, so most of a possession goes on travel.
+const scattered = LineKind {
+  weekends: 5,
+  extra_minutes: 180,
+  depot: 20_000,
+  faults: 25,
+  spacing: 800,
+  extra_metres: 250,
+  extra_days: 50,
+}
+
 // Noise is too slow to give the many plans that it takes to meet a late repacking.
-fn crowded_line(edit rng: random.Rng) -> (Job, List<Fault>) {
-  var job = job_with(List.filled_by(3, week => weekend(week, 1m * (90 + rng.below(120)))))
-  job.tamper = Tamper { ..sample_tamper, depot: rng.below(8_000) }
-  (job, List.filled_by(14, at => fault_at(600 * at, 20 + rng.below(500), F64(6 + rng.below(40)))))
+fn drawn_line(kind: LineKind, edit rng: random.Rng) -> (Job, List<Fault>) {
+  var job = job_with(List.filled_by(kind.weekends, week => {
+    weekend(week, 1m * (90 + rng.below(kind.extra_minutes)))
+  }))
+
+  job.tamper = Tamper { ..sample_tamper, depot: rng.below(kind.depot) }
+  faults = List.filled_by(kind.faults, at => {
+    length = 20 + rng.below(kind.extra_metres)
+    fault_at(kind.spacing * at, length, F64(6 + rng.below(kind.extra_days)))
+  })
+
+  (job, faults)
 }
 
 test "no fault on a crowded line is passed over for less urgent ones" (seed: u64) {
   var rng = random.new(seed)
   for _ in 0..10 {
-    (job, faults) = crowded_line(edit rng)
+    (job, faults) = drawn_line(crowded, edit rng)
     expect passed_over(job, make(job, faults)) == []
   }
 }
@@ -182,7 +227,7 @@ fn expect_none_dropped(job: Job, faults: [Fault]) {
 
 test "a fault that has room loses it only to a more urgent one" (seed: u64) {
   var rng = random.new(seed)
-  (job, faults) = crowded_line(edit rng)
+  (job, faults) = drawn_line(crowded, edit rng)
   expect_none_dropped(job, faults)
 }
 
@@ -207,14 +252,6 @@ test "a line is met in full when its last fault only needs one other moved aside
   expect plan.unmet.map(fault => fault.number) == []
 }
 
-// Whether the possession could treat just these faults, with time to spare.
-fn is_easily_done(job: Job, possession: Possession, faults: [Fault]) -> Bool {
-  rounding = 1e-9
-  hours = possession.length().float_seconds() / 3_600.0
-  faults.all(fault => is_sound_at(job, fault, possession.closes))
-    and hours_to_tamp(job.tamper, faults) <= hours - rounding
-}
-
 // Returns the unmet faults that would fit if one unnamed fault went to another possession.
 fn one_move_away(job: Job, plan: Plan) -> List<Int> {
   wronged = plan.unmet.filter(fault => plan.shifts.any(shift => shift.faults.any(moved => {
@@ -229,17 +266,10 @@ fn one_move_away(job: Job, plan: Plan) -> List<Int> {
   wronged.map(fault => fault.number)
 }
 
-// Its faults are short and far apart, so most of a possession goes on travel.
-fn scattered_line(edit rng: random.Rng) -> (Job, List<Fault>) {
-  var job = job_with(List.filled_by(5, week => weekend(week, 1m * (90 + rng.below(180)))))
-  job.tamper = Tamper { ..sample_tamper, depot: rng.below(20_000) }
-  (job, List.filled_by(25, at => fault_at(800 * at, 20 + rng.below(250), F64(6 + rng.below(50)))))
-}
-
 fn expect_none_one_move_away(seed: u64) {
   var rng = random.new(seed)
   for _ in 0..3 {
-    (job, faults) = scattered_line(edit rng)
+    (job, faults) = drawn_line(scattered, edit rng)
     plan = make(job, faults)
     expect one_move_away(job, plan) == [] and not plan.stopped_early
   }
@@ -250,11 +280,13 @@ test "no fault is unmet for want of moving one other" (seed: u64) {
 }
 
 // Few seeds draw this case.
-test "nor is one when it's a later repacking that allows the move" { expect_none_one_move_away(39) }
+test "no fault is unmet for want of a move that a later repacking allows" {
+  expect_none_one_move_away(39)
+}
 
-test "wherever the budget runs out, a plan that leaves such a fault says so" (seed: u64) {
+test "wherever the budget runs out, a plan that leaves a fault one move away says so" (seed: u64) {
   var rng = random.new(seed)
-  (job, faults) = scattered_line(edit rng)
+  (job, faults) = drawn_line(scattered, edit rng)
   for most in [1, 100, 1_000, 10_000] {
     plan = make(job, faults, Budget { tries: rng.below(most) })
     expect plan.stopped_early or one_move_away(job, plan) == []
@@ -265,14 +297,14 @@ test "wherever the budget runs out, a plan that leaves such a fault says so" (se
 
 test "wherever the repackings stop, the moves go on to the end" (seed: u64) {
   var rng = random.new(seed)
-  (job, faults) = scattered_line(edit rng)
+  (job, faults) = drawn_line(scattered, edit rng)
   plan = make(job, faults, Budget { tries: kept_for_moves + rng.below(10_000) })
   expect one_move_away(job, plan) == [] and not plan.stopped_early
 }
 
 test "moving one fault aside never takes room from a more urgent one" (seed: u64) {
   var rng = random.new(seed)
-  (job, faults) = scattered_line(edit rng)
+  (job, faults) = drawn_line(scattered, edit rng)
   expect passed_over(job, make(job, faults)) == []
   expect_none_dropped(job, faults)
 }
@@ -306,7 +338,7 @@ test "a named fault may use every second of the hours, and of the time before it
 
 test "named faults stay put, and the others are packed around them by the same rules" (seed: u64) {
   var rng = random.new(seed)
-  var (job, faults) = scattered_line(edit rng)
+  var (job, faults) = drawn_line(scattered, edit rng)
   var named = List.filled(job.possessions.size, List<Fault>())
   for fault in faults {
     at = rng.below(3 * named.size)

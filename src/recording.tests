@@ -172,7 +172,7 @@ test "the order of the rows changes nothing" (seed: u64) {
   expect find_faults(drawn, assumed, time.date(survey_day)) == findings
 }
 
-test "nor does it change how a steady rate is held, though several readings give it" {
+test "a steady rate that several readings give is held the same in any order of the rows" {
   var lines: List<Str> = [
     "1,2026-12-15,0,1,1,1,1,1", "1,2026-12-25,0,1,2,2,2,2", "1,2027-01-04,0,1,3,3,3,3",
   ]

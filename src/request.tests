@@ -1,6 +1,6 @@
 import random
 import ./job { BookingStep, Possession, Tamper }
-import ./samples { fault_at, job_with, survey_day, weekend }
+import ./samples { crawling_job, fault_at, job_with, survey_day, weekend }
 
 // Returns each request as text, and then the faults for which none was found.
 fn outline(job: Job, unmet: [Fault]) -> (List<Text>, List<Int>) {
@@ -42,21 +42,14 @@ test "a request may close just as a possession on offer opens" {
   ]) == (["2027-01-09 2.00 [4750]"], [])
 }
 
-// At 1 km/h throughout, there and back takes 72 hours to 36,000 m, and 48 to 24,000 m.
-const slow_job = Job {
-  ..job_with([]),
-  length: 40_000,
-  tamper: Tamper { working_speed: 1_000, travel_speed: 1_000, depot: 0 },
-}
-
 test "a request closes by the end of Monday" {
-  expect outline(slow_job, [fault_at(35_900, 100, 16.0)]) == (["2027-01-16 72.00 [35900]"], [])
-  expect outline(slow_job, [fault_at(35_901, 100, 16.0)]) == ([], [35_901])
+  expect outline(crawling_job, [fault_at(35_900, 100, 16.0)]) == (["2027-01-16 72.00 [35900]"], [])
+  expect outline(crawling_job, [fault_at(35_901, 100, 16.0)]) == ([], [35_901])
 }
 
 test "after a survey on a Sunday, that weekend's request opens on the Sunday" {
   surveyed = survey_day + 24h * 6
-  job = Job { ..slow_job, surveyed, possessions: [weekend(1, 1m)] }
+  job = Job { ..crawling_job, surveyed, possessions: [weekend(1, 1m)] }
   expect outline(job, [Fault { ..fault_at(23_900, 100, 11.0), surveyed }])
     == (["2027-01-10 48.00 [23900]"], [])
   expect outline(job, [Fault { ..fault_at(23_901, 100, 11.0), surveyed }]) == ([], [23_901])
@@ -109,11 +102,11 @@ test "the last step doesn't overlap a possession on offer" {
 
 test "the last step ends by the end of Monday" {
   fault = fault_at(35_400, 100, 16.0)
-  expect outline(in_steps(24, slow_job), [fault]) == (["2027-01-16 72.00 [35400]"], [])
-  expect outline(in_steps(5, slow_job), [fault]) == ([], [35_400])
+  expect outline(in_steps(24, crawling_job), [fault]) == (["2027-01-16 72.00 [35400]"], [])
+  expect outline(in_steps(5, crawling_job), [fault]) == ([], [35_400])
 
   surveyed = survey_day + 24h * 6
-  job = Job { ..slow_job, surveyed, possessions: [weekend(1, 1m)] }
+  job = Job { ..crawling_job, surveyed, possessions: [weekend(1, 1m)] }
   on_sunday = Fault { ..fault_at(23_400, 100, 11.0), surveyed }
   expect outline(in_steps(24, job), [on_sunday]) == (["2027-01-10 48.00 [23400]"], [])
   expect outline(in_steps(5, job), [on_sunday]) == ([], [23_400])

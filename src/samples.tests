@@ -42,3 +42,10 @@ pub fn job_with(take possessions: List<Possession>) -> Job {
     booking_step: 0.01,
   }
 }
+
+// At 1 km/h throughout, there and back takes 72 hours to 36,000 m, and 48 to 24,000 m.
+pub const crawling_job = Job {
+  ..job_with([]),
+  length: 40_000,
+  tamper: Tamper { working_speed: 1_000, travel_speed: 1_000, depot: 0 },
+}

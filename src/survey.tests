@@ -1,6 +1,5 @@
 import ./geometry { Measure }
-
-const survey_day = Moment.from_seconds(1_799_020_800)
+import ./samples { survey_day }
 
 test "a seed always gives the same faults, and another seed gives others" {
   expect find_faults(20_000, 7, survey_day) == find_faults(20_000, 7, survey_day)
