@@ -1,13 +1,12 @@
 #!/usr/bin/env python3
 # Plans lines that are crowded with recorded faults, with the built program. Then it looks in the report
 # for unmet faults that moving one other would fit, sharing no code with the program.
-import json
 import os
-import subprocess
 from datetime import datetime, timedelta
 
+from program import STOPPED, report_for
+
 WORKING, TRAVEL, SURVEY = 250, 30_000, datetime(2027, 1, 4)
-STOPPED = "The search stopped early, so moving one fault might make room for another."
 
 
 def plan(count, length, hours):
@@ -21,19 +20,16 @@ def plan(count, length, hours):
             file.write(f"{n},2027-01-04,{start},{end},{top / 100},1,1,1\n")
             faults[n] = (start, end, SURVEY + timedelta(hours=16 * (2000 - top)))  # at 0.015 mm a day
 
-    with open("job.json", "w") as file:
-        json.dump({
-            "length_m": length,
-            "surveyed": "2027-01-04",
-            "recording": "r.csv",
-            "assumed_growth_mm_per_day": {"top": 0.015, "alignment": 0.001, "cant": 0.001, "twist": 0.001},
-            "tamper": {"working_m_per_hour": WORKING, "travel_km_per_hour": TRAVEL // 1000, "depot_m": depot},
-            "limits_mm": {"top": 20, "alignment": 16, "cant": 14, "twist": 12},
-            "weekends": [{"date": str(start.date()), "opens": "22:00", "hours": hours} for start in opens],
-        }, file)
+    report = report_for({
+        "length_m": length,
+        "surveyed": "2027-01-04",
+        "recording": "r.csv",
+        "assumed_growth_mm_per_day": {"top": 0.015, "alignment": 0.001, "cant": 0.001, "twist": 0.001},
+        "tamper": {"working_m_per_hour": WORKING, "travel_km_per_hour": TRAVEL // 1000, "depot_m": depot},
+        "limits_mm": {"top": 20, "alignment": 16, "cant": 14, "twist": 12},
+        "weekends": [{"date": str(start.date()), "opens": "22:00", "hours": hours} for start in opens],
+    })
 
-    command = [os.environ["PROGRAM"], "job.json"]
-    report = subprocess.run(command, check=True, stdout=subprocess.PIPE, text=True, timeout=120).stdout
     *shifts, unmet = (
         [int(row.split()[0][1:]) for row in section.splitlines()[2:] if row != STOPPED]
         for section in report.split("\n\n")[2:-1]

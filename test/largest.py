@@ -4,30 +4,26 @@
 import datetime
 import json
 import math
-import os
 import re
-import subprocess
 from fractions import Fraction
 from xml.etree import ElementTree
 
+from program import STOPPED, report_for
+
 LENGTH, DEPOT, WORKING, TRAVEL, HOURS = 10_000_000, 5_000_000, 900, 250_000, 48
-STOPPED = "\nThe search stopped early, so moving one fault might make room for another."
 saturdays = [datetime.date(2027, 1, 9) + datetime.timedelta(weeks=n) for n in range(520)]
 weekends = [{"date": str(day), "hours": HOURS} for day in saturdays]
 
 
 def run(weekends, *options, **fields):
-    with open("job.json", "w") as file:
-        json.dump({
-            "length_m": LENGTH,
-            "surveyed": "2027-01-04",
-            "tamper": {"working_m_per_hour": WORKING, "travel_km_per_hour": TRAVEL // 1000, "depot_m": DEPOT},
-            "limits_mm": {"top": 20, "alignment": 16, "cant": 14, "twist": 12},
-            "weekends": weekends,
-            **fields,
-        }, file)
-    command = [os.environ["PROGRAM"], "job.json", *options]
-    return subprocess.run(command, check=True, stdout=subprocess.PIPE, text=True, timeout=120).stdout
+    return report_for({
+        "length_m": LENGTH,
+        "surveyed": "2027-01-04",
+        "tamper": {"working_m_per_hour": WORKING, "travel_km_per_hour": TRAVEL // 1000, "depot_m": DEPOT},
+        "limits_mm": {"top": 20, "alignment": 16, "cant": 14, "twist": 12},
+        "weekends": weekends,
+        **fields,
+    }, *options)
 
 
 report = run(weekends, "--svg", "plan.svg")
@@ -39,7 +35,7 @@ def times(text):
 
 
 def faults(section):
-    for row in section.removesuffix(STOPPED).splitlines()[2:]:
+    for row in section.removesuffix(f"\n{STOPPED}").splitlines()[2:]:
         number, start, end = row.split()[:3]
         yield int(number[1:]), int(start), int(end), times(row)[0], row
 
@@ -94,7 +90,7 @@ for number, start, end, deadline, row in faults(unmet):
         assert hundredths(*metres(sorted(kept + [(start, end)]))) > 100 * HOURS, (row, closes)
 
 # One tamper can reach only a part of so long a line before the limits do.
-assert planned > 1_000 and len(numbers) > 10_000 and unmet.endswith(STOPPED)
+assert planned > 1_000 and len(numbers) > 10_000 and unmet.endswith(f"\n{STOPPED}")
 assert f"{len(numbers):,} faults: {planned:,} planned" in summary
 assert sorted(numbers) == list(range(1, len(numbers) + 1))
 

@@ -1,15 +1,15 @@
 #!/usr/bin/env python3
 # Plans a recording with every fault number, with the built program. Then it checks the figures and
 # the deadlines against the owner's rules, worked out in exact fractions.
-import json
 import math
 import os
 import random
 import re
-import subprocess
 from datetime import date, datetime, timedelta
 from fractions import Fraction
 from functools import cache
+
+from program import STOPPED, report_for
 
 HEADER = "fault,date,from_m,to_m,top,alignment,cant,twist"
 MEASURES = HEADER.split(",")[4:]
@@ -66,24 +66,22 @@ for site, number in enumerate(rng.sample(range(1, 100_000), 99_999)):
         finished.append(number)
 
 os.mkdir("north")
-with open("north/job.json", "w") as file:
-    json.dump({
-        "length_m": 10_000_000,
-        "surveyed": str(SURVEY),
-        "recording": "../runs.csv",
-        "assumed_growth_mm_per_day": {measure: float(text) for measure, text in ASSUMED.items()},
-        "tamper": {"working_m_per_hour": 900, "travel_km_per_hour": 250, "depot_m": 5_000_000},
-        "limits_mm": {measure: float(text) for measure, text in LIMITS.items()},
-        "weekends": [{"date": str(date(2027, 1, 9) + timedelta(weeks=2 * n)), "hours": 48} for n in range(260)],
-    }, file)
+job = {
+    "length_m": 10_000_000,
+    "surveyed": str(SURVEY),
+    "recording": "../runs.csv",
+    "assumed_growth_mm_per_day": {measure: float(text) for measure, text in ASSUMED.items()},
+    "tamper": {"working_m_per_hour": 900, "travel_km_per_hour": 250, "depot_m": 5_000_000},
+    "limits_mm": {measure: float(text) for measure, text in LIMITS.items()},
+    "weekends": [{"date": str(date(2027, 1, 9) + timedelta(weeks=2 * n)), "hours": 48} for n in range(260)],
+}
 
 
 def run():
     rng.shuffle(rows)
     with open("runs.csv", "w") as file:
         file.writelines(f"{row}\n" for row in [HEADER, *rows])
-    command = [os.environ["PROGRAM"], "north/job.json", "--svg", "plan.svg"]
-    report = subprocess.run(command, check=True, stdout=subprocess.PIPE, text=True, timeout=120).stdout
+    report = report_for(job, "--svg", "plan.svg", path="north/job.json")
     with open("plan.svg") as file:
         return report, file.read()
 
@@ -93,7 +91,7 @@ assert run() == (report, svg), "the order of the rows changed something"
 
 summary, recorded, *shifts, unmet, _ = report.split("\n\n")
 unmet, stopped = unmet.rsplit("\n", 1)
-assert stopped == "The search stopped early, so moving one fault might make room for another."
+assert stopped == STOPPED
 assert f" {len(faults):,} faults: " in summary
 assert recorded.splitlines()[1:] == [
     *(f"F{number}, {faults[number][2]}" for number in sorted(faults)),
