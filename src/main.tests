@@ -11,6 +11,26 @@ import ./command/running {
 
 // The examples and the options.
 
+const readme: Str = embed "../README.md"
+const quarry_json: Str = embed "../examples/quarry.json"
+
+fn is_shown_in_readme(text: Str) -> Bool {
+  indented = text.lines().map(line => if line.is_empty() { "" } else { "    {line}" })
+  readme.contains(":\n\n{indented.join("\n")}\n\n")
+}
+
+test "README.md's job prints the report that it shows, and its last line meets the rest"
+    with scenarios {
+  with_files([("job.json", quarry_json)], () => {
+    printed = printed_for("job.json --svg plan.svg")
+    expect is_shown_in_readme(quarry_json) and is_shown_in_readme(printed)
+
+    won = printed.lines().last() else panic("a report has lines")
+    write_file("job.json", JobFile.read(quarry_json).with_weekends([copy won]).source())
+    expect printed_for("job.json").contains("4 faults: 4 planned, 0 can't be met.")
+  })
+}
+
 test "every fault of the example is printed once" with scenarios {
   with_example(() => {
     result = run_command("job.json")
