@@ -56,6 +56,7 @@ fn book_each(edit shifts: List<Shift>, faults: [Fault]) -> List<Fault> {
 
   var left = List<Fault>()
   for done, fault in faults {
+    // Each fault so far is either booked or left.
     invariant every other: Fault {
       times_booked(shifts, other) + left.count_of(other)
         == times_booked(old shifts, other) + faults[..done].count_of(other)

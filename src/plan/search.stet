@@ -5,12 +5,12 @@ part of plan
 
 type Search {
   reserved: [Shift],    // with just the named faults
-  by_urgency: [Fault],  // the others
+  by_urgency: [Fault],  // the faults that aren't named
   budget: Budget,
   plan: Plan,
-  done: Size = 0,  // how many of them have had their turn
-  places: Places = Places(),
-  rebook_until: Size = 0,  // the turn at which `places` stops applying
+  done: Size = 0,             // how many faults have had their turn
+  places: Places = Places(),  // those that the latest rebooking gives them
+  rebook_until: Size = 0,     // the turn at which that rebooking ends
 }
   claim every shift in @reserved { are_by_urgency(@by_urgency, shift.limits) }
 
